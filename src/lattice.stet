@@ -1,0 +1,7 @@
+// The reflections of a cubic lattice.
+
+pub table Centering | letter: Str {
+  primitive         | "P"
+  body              | "I"
+  face              | "F"
+}

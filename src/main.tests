@@ -1,0 +1,55 @@
+// These tests run the real main on a simulated network, disk and clock.
+import server/scenarios { checkpoint, send_sigterm, write_bytes }
+
+with scenarios
+
+const declare_silicon = "RUN si F 5.431 1.540598 0.1\n"
+
+fn with_server(scenario: fn()) {
+  scenarios.run(main, settings: ["--listen", "127.0.0.1:8090"], scenario)
+}
+
+// Sends text on the named connection, which stays open, and returns what arrives within a second.
+fn send(connection: Str, text: Str) -> Text {
+  write_bytes(connection, text, 1s).bytes().utf8_lossy()
+}
+
+test "a run can be declared again, but only in the same way" {
+  with_server(() => {
+    expect send("a", declare_silicon) == "OK RUN si\n"
+    expect send("b", "RUN si F 5.4310 1.5405980001 1e-1\r\n") == "OK RUN si\n"
+    expect send("b", "RUN si P 5.431 1.540598 0.1\n") == "ERR conflict\n"
+  })
+}
+
+test "a request may arrive in pieces, or with others" {
+  with_server(() => {
+    expect send("a", "\nRUN si F 5.4") == ""
+    expect send("a", "31 1.540598 0.1\nRUN w X 3.165 1.54 0.1\nRUN w I 3.165 1.54 0.1\n")
+      == "OK RUN si\nERR invalid centering\nOK RUN w\n"
+  })
+}
+
+test "another protocol is shown out before it can say anything" {
+  with_server(() => {
+    reply = write_bytes("page", "POST / HTTP/1.1\r\n\r\n{declare_silicon}", 1s)
+    expect reply.bytes() == "ERR syntax\n" and reply.is_closed()
+    expect send("a", "RUN si P 4 1 0.1\n") == "OK RUN si\n"
+  })
+}
+
+test "a line that's too long closes the connection" {
+  with_server(() => {
+    reply = write_bytes("a", "{"x".repeat(513)}{each("", "\n")}", 1s)
+    expect reply.bytes() == "ERR too-long\n" and reply.is_closed()
+  })
+}
+
+test "a shutdown doesn't wait long for an idle client" {
+  with_server(() => {
+    expect send("a", declare_silicon) == "OK RUN si\n"
+    since = checkpoint()
+    send_sigterm()
+    expect since.exit_codes() == [0] and checkpoint().at - since.at < 3000
+  })
+}

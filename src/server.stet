@@ -1,0 +1,96 @@
+// The event loop, which owns the runs and serves every client.
+import conns { Conns }
+import net
+import tasks
+import ./runs { Runs }
+import ./session { Session }
+
+const limits = conns.Limits {
+  max_unsent_bytes: 256 << 10,
+  max_connections: 500,
+  idle_timeout: forever,  // A step can take hours. TCP keepalive drops a client that has died.
+  write_timeout: 60s,
+}
+
+const drain_timeout = 2s
+
+// A client is backed up while its socket has no room for its session's output.
+type Client { session: Session = Session.new(), is_backed_up: Bool = false }
+
+type Server {
+  runs: Runs,
+  sockets: Conns<Int> = Conns<Int>.new(limits),
+  clients: Map<Int, Client> = Map(),
+  next_id: Int = 0,
+}
+
+// Serves until the task is canceled, and then gives clients a moment to take what they're owed.
+pub fn serve(listener: net.Conn, take runs: Runs) {
+  var server = Server { runs }
+  while not tasks.is_canceled() {
+    patience = if server.has_work() { 0s } else { forever }
+    tasks.limit_waits(patience, () => server.sockets.wait_and_accept([listener.id()]))
+    server.take_events()
+    server.work()
+    server.send_output()
+  }
+
+  tasks.uncanceled(drain_timeout, () => server.drain())
+}
+
+fn Server.has_work(self) -> Bool {
+  @clients.any((_, client) => {
+    not client.is_backed_up and (client.session.has_work() or client.session.output != "")
+  })
+}
+
+fn Server.take_events(edit self) {
+  while @sockets.next() is some(event) {
+    match take event {
+      :accepted(socket, _) => {
+        if @sockets.add(@next_id, take socket) { @clients[@next_id] = Client {} }
+        @next_id += 1
+      }
+      // A client that's being closed is no longer among the clients.
+      :data(id, bytes) => if edit @clients.get(id) is some(client) { client.session.receive(bytes) }
+      :read_closed(id) => if edit @clients.get(id) is some(client) { client.session.end_input() }
+      :writable(id) => if edit @clients.get(id) is some(client) { client.is_backed_up = false }
+      :closed(id, _) => _ = @clients.swap_remove(id)
+    }
+  }
+}
+
+fn Server.work(edit self) {
+  for _, edit client in @clients {
+    if not client.is_backed_up { client.session.work(edit @runs) }
+  }
+}
+
+fn Server.send_output(edit self) {
+  var finished = List<Int>()
+  for id, edit client in @clients {
+    if not client.is_backed_up and client.session.output != "" {
+      match @sockets.send(id, client.session.output) {
+        :queued | :closed => client.session.mark_sent()
+        :full => client.is_backed_up = true
+      }
+    }
+
+    // Reading no more until the session has caught up is what bounds its input.
+    @sockets.pause(id, client.session.has_work())
+    if client.session.is_over() and client.session.output == "" { finished.push(id) }
+  }
+
+  for id in finished {
+    @sockets.close(id)
+    _ = @clients.swap_remove(id)
+  }
+}
+
+fn Server.drain(edit self) {
+  for id, _ in @clients { @sockets.close(id) }
+  while not @sockets.is_empty() and tasks.deadline_left() > 0s {
+    @sockets.wait()
+    while @sockets.next() is not none {}
+  }
+}

@@ -1,0 +1,77 @@
+// One client's conversation: the bytes that it has sent, and the text that it's owed. Nothing here
+// waits or touches a socket.
+import ./protocol { Request }
+import ./runs { Runs }
+
+const max_line_size = 512
+
+// A session stops working once it's owed this much, so a client that doesn't read costs little.
+const output_batch_size = 64 << 10
+
+pub type Session {
+  input: List<u8> = [],
+  has_input_ended: Bool = false,
+  is_dismissed: Bool = false,
+  pub readonly output: Text = "",
+}
+
+pub fn Session.new() -> Session { Session {} }
+
+pub fn Session.receive(edit self, bytes: [u8]) {
+  if not @is_dismissed { @input.extend(bytes) }
+}
+
+// A last line with no newline is never answered, since it may have been cut off inside a number.
+pub fn Session.end_input(edit self) { @has_input_ended = true }
+
+pub fn Session.mark_sent(edit self) { @output.clear() }
+
+// Whether `work` has anything left to do.
+pub fn Session.has_work(self) -> Bool { @input.has('\n') or @input.size > max_line_size }
+
+// Whether nothing more will be added to the output.
+pub fn Session.is_over(self) -> Bool { @is_dismissed or (@has_input_ended and not @has_work()) }
+
+// Answers the requests that have arrived, until there's a batch of output.
+pub fn Session.work(edit self, edit runs: Runs) {
+  input = replace(edit @input, [])
+  var rest = input[..]
+  while @output.size < output_batch_size {
+    (line, after) = rest.cut('\n')
+    if line.size > max_line_size { return @dismiss("too-long") }
+    rest = after else break
+    @answer_line(edit runs, line)
+    if @is_dismissed { return }
+  }
+
+  @input.extend(rest)
+}
+
+fn Session.dismiss(edit self, reason: Str) {
+  @output.add("ERR {reason}\n")
+  @input.clear()
+  @is_dismissed = true
+}
+
+fn Session.answer_line(edit self, edit runs: Runs, line: [u8]) {
+  if line.trim().is_empty() { return }
+  request = protocol.parse(line) catch e {
+    return match e {
+      // The client may be speaking another protocol, such as a web page that posts to this port.
+      :not_a_request => @dismiss("syntax")
+      :invalid(field) => @output.add("ERR invalid {field}\n")
+    }
+  }
+
+  reply = @answer(edit runs, request) catch refusal { "ERR {refusal.word}\n" }
+  @output.add(reply)
+}
+
+fn Session.answer(self, edit runs: Runs, request: Request) -> Text {
+  match request {
+    :declare(name, declaration) => {
+      runs.declare(name, declaration)
+      "OK RUN {name}\n"
+    }
+  }
+}
