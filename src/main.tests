@@ -1,5 +1,5 @@
 // These tests run the real main on a simulated network, disk and clock.
-import server/scenarios { checkpoint, send_sigterm, write_bytes }
+import server/scenarios { checkpoint, close, send_sigterm, write_bytes }
 
 with scenarios
 
@@ -51,5 +51,30 @@ test "a shutdown doesn't wait long for an idle client" {
     since = checkpoint()
     send_sigterm()
     expect since.exit_codes() == [0] and checkpoint().at - since.at < 3000
+  })
+}
+
+test "a client that lost its connection finds out where to resume" {
+  with_server(() => {
+    expect send("a", "STATUS si\nSTEP si 1 25\n") == "ERR unknown-run\nERR unknown-run\n"
+    expect send("a", "{declare_silicon}STATUS si\n") == "OK RUN si\nOK STATUS si next STEP 1\n"
+
+    // The second peak is cut off inside its number.
+    expect send("a", "STEP si 1 25\nPEAK si 1 1 28.442\nPEAK si 1 2 47.")
+      == "OK STEP si 1\nOK PEAK si 1 1\n"
+    close("a")
+    expect send("a", "STATUS si\nEND si 1 2\n") == "OK STATUS si next PEAK 1 2\nERR out-of-order\n"
+    expect send("a", "PEAK si 1 2 47.303\nEND si 1 2\n")
+      .starts_with("OK PEAK si 1 2\nOK END si 1\n")
+    expect send("a", "STATUS si\n") == "OK STATUS si next STEP 2\n"
+  })
+}
+
+test "of the clients that send different peaks for one place, just one is confirmed" {
+  with_server(() => {
+    _ = send("a", "{declare_silicon}STEP si 1 25\n")
+    replies =
+      simulate(only: [], () => tasks.map_index(3, i => send("{i}", "PEAK si 1 1 28.4{i}\n")))
+    expect replies.sorted() == ["ERR conflict\n", "ERR conflict\n", "OK PEAK si 1 1\n"]
   })
 }

@@ -1,10 +1,13 @@
-// Reads a line as a request. README.md describes the protocol.
+// Reads requests and words their replies. README.md describes the protocol.
 import ./lattice { Centering }
 import ./matching { Setup }
-import ./runs { Declaration, Name }
-import ./units { Angstroms, Degrees, Edge, Tolerance, Wavelength }
+import ./run { Change, Declaration, PeakCount, PeakNumber, Run, StepNumber }
+import ./runs { Entry, Name }
+import ./units { Angle, Angstroms, Celsius, Degrees, Edge, Temperature, Tolerance, Wavelength }
 
-pub type Request = declare(Name, Declaration)
+// ## Requests
+
+pub type Request = add(Entry) | status(Name)
 
 pub type ParseError = not_a_request | invalid(field: Text)
 
@@ -12,29 +15,74 @@ pub fn parse(line: [u8]) -> Request fails ParseError {
   text = line.utf8() else fail :not_a_request
   match text.words().list() {
     ["RUN", name, centering, cell, wavelength, tolerance] => {
-      setup = Setup {
-        centering: parse_centering(centering),
-        wavelength: Wavelength.of(decimal<Angstroms>(wavelength, "wavelength"))
-          else fail :invalid("wavelength"),
-        tolerance: Tolerance.of(decimal<Degrees>(tolerance, "tolerance"))
-          else fail :invalid("tolerance"),
-      }
-
-      edge = Edge.of(decimal<Angstroms>(cell, "cell")) else fail :invalid("cell")
-      :declare(parse_name(name), Declaration { setup, cell: edge })
+      :add(:declare(parse_name(name), parse_declaration(centering, cell, wavelength, tolerance)))
     }
+    ["STEP", name, step, temperature] => change(name, parse_begin(step, temperature))
+    ["PEAK", name, step, number, angle] => change(name, parse_peak(step, number, angle))
+    ["END", name, step, count] => change(name, parse_end(step, count))
+    ["STATUS", name] => :status(parse_name(name))
     else => fail :not_a_request
   }
 }
 
-fn parse_name(word: Str) -> Name fails ParseError { Name.of(word) else fail :invalid("name") }
+fn change(name: Str, to_make: Change) -> Request { :add(:change(parse_name(name), to_make)) }
 
-fn parse_centering(word: Str) -> Centering fails ParseError {
-  Centering.all.first_where(centering => centering.letter == word) else fail :invalid("centering")
+fn parse_name(word: Str) -> Name { valid(Name.of(word), "name") }
+
+fn parse_step(word: Str) -> StepNumber { valid(StepNumber.of(whole(word, "step")), "step") }
+
+fn parse_declaration(centering: Str, cell: Str, wavelength: Str, tolerance: Str) -> Declaration {
+  setup = Setup {
+    centering: valid(Centering.all.first_where(each => each.letter == centering), "centering"),
+    wavelength: valid(Wavelength.of(decimal<Angstroms>(wavelength, "wavelength")), "wavelength"),
+    tolerance: valid(Tolerance.of(decimal<Degrees>(tolerance, "tolerance")), "tolerance"),
+  }
+
+  Declaration { setup, cell: valid(Edge.of(decimal<Angstroms>(cell, "cell")), "cell") }
 }
 
+fn parse_begin(step: Str, temperature: Str) -> Change {
+  :begin(
+    parse_step(step),
+    valid(Temperature.of(decimal<Celsius>(temperature, "temperature")), "temperature"),
+  )
+}
+
+fn parse_peak(step: Str, number: Str, angle: Str) -> Change {
+  :peak(
+    parse_step(step),
+    valid(PeakNumber.of(whole(number, "peak")), "peak"),
+    valid(Angle.of(decimal<Degrees>(angle, "angle")), "angle"),
+  )
+}
+
+fn parse_end(step: Str, count: Str) -> Change {
+  :end(parse_step(step), valid(PeakCount.of(whole(count, "count")), "count"))
+}
+
+fn whole(word: Str, field: Str) -> Int { valid(word.to_int(), field) }
+
 // Acquisition software tends to print every digit of a float, so extra places are rounded off.
-fn decimal<D: Decimal>(word: Str, field: Str) -> D fails ParseError {
-  number = word.to_float() else fail :invalid(field)
-  D.from_float(number, :half_even) else fail :invalid(field)
+fn decimal<D: Decimal>(word: Str, field: Str) -> D {
+  valid(D.from_float(valid(word.to_float(), field), :half_even), field)
+}
+
+fn valid<T>(take value: T?, field: Str) -> T { value else fail ParseError.invalid(field) }
+
+// ## Replies
+
+pub fn confirmation(entry: Entry) -> Text {
+  match entry {
+    :declare(name, _) => "OK RUN {name}\n"
+    :change(name, :begin(step, _)) => "OK STEP {name} {step}\n"
+    :change(name, :peak(step, number, _)) => "OK PEAK {name} {step} {number}\n"
+    :change(name, :end(step, _)) => "OK END {name} {step}\n"
+  }
+}
+
+// Says what the run needs next, so that a client can resume there.
+pub fn status(name: Name, run: Run) -> Text {
+  step = run.ended.size + 1
+  scan = run.open else return "OK STATUS {name} next STEP {step}\n"
+  "OK STATUS {name} next PEAK {step} {scan.peaks.size + 1}\n"
 }

@@ -1,22 +1,33 @@
-// The heating runs that the server knows, and the rules for adding to them.
-import ./matching { Setup }
-import ./units { Edge }
+// The heating runs that the server knows, by name.
+import ./run { Change, Declaration, Refusal, Run }
 
 const name_bytes = ascii_set_where(c => c is 'a'..='z' | 'A'..='Z' | '0'..='9' | '-' | '_' | '.')
 
 pub type Name = Text where 1 <= it.size <= 64 and it.bytes.all(byte => name_bytes.has(byte))
 
-pub data Declaration { setup: Setup, cell: Edge }
+// One thing that the acquisition software has said.
+pub type Entry = declare(name: Name, declaration: Declaration) | change(name: Name, change: Change)
 
-pub table Refusal | word: Str {
-  conflict        | "conflict"  // It differs from what was sent for the same place before.
-}
-
-pub type Runs { by_name: Map<Text, Declaration> = Map() }
+pub type Runs { by_name: Map<Text, Run> = Map() }
 
 pub fn Runs.new() -> Runs { Runs {} }
 
-// Declaring a run again, in the same way, changes nothing.
-pub fn Runs.declare(edit self, name: Name, declaration: Declaration) {
-  if @by_name.get_or_insert(name, declaration) != declaration { fail Refusal.conflict }
+pub fn Runs.get(self, name: Name) -> read Run { @by_name.get(name) else fail Refusal.unknown_run }
+
+// Adding an entry a second time changes nothing.
+pub fn Runs.add(edit self, entry: Entry) {
+  match entry {
+    :declare(name, declaration) => {
+      if @by_name.get(name) is some(known) {
+        if known.declaration != declaration { fail Refusal.conflict }
+        return
+      }
+
+      @by_name[name] = Run.new(declaration)
+    }
+    :change(name, change) => {
+      edit known = @by_name.get(name) else fail Refusal.unknown_run
+      known.add(change)
+    }
+  }
 }

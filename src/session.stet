@@ -69,9 +69,10 @@ fn Session.answer_line(edit self, edit runs: Runs, line: [u8]) {
 
 fn Session.answer(self, edit runs: Runs, request: Request) -> Text {
   match request {
-    :declare(name, declaration) => {
-      runs.declare(name, declaration)
-      "OK RUN {name}\n"
+    :add(entry) => {
+      runs.add(entry)
+      protocol.confirmation(entry)
     }
+    :status(name) => protocol.status(name, runs.get(name))
   }
 }
