@@ -2,19 +2,36 @@
 import cli
 import net
 import serving
+import system
 import tasks
+import server/wal
+import ./journal
 import ./runs { Runs }
 import ./server
 
 data Options is cli.Cli {
   listen: net.Address,  // where clients connect
+  data: cli.File?,      // the folder that holds the journal (data by default)
 }
 
+// The exit code is 2 for a bad option, 3 if the journal is in use, 4 if it's damaged, and 1 for any
+// other failure.
 fn main() {
-  Options { listen: address } = cli.read<Options>("cell-tracker")
+  system.private_file_modes()
+  options = cli.read<Options>("cell-tracker")
+  folder: Path = options.data?.path() else "data"
+  var runs = Runs.new()
+  var log = journal.open(folder, edit runs)
+
   _serving = serving.begin()
-  listener = net.listen(address.host, address.port)
+  listener = net.listen(options.listen.host, options.listen.port)
   port = LocalPort.of_conn(listener) else panic("a TCP listener has a port")
-  Console.line("listening on {address.line_with_port(port)}")
-  tasks.cancel_when(() => server.serve(listener, Runs.new()), () => { _ = Signal.wait_for_term() })
+  Console.line("listening on {options.listen.line_with_port(port)}")
+  with wal.Wal = edit log {
+    tasks.cancel_when(() => serve_until_stopped(listener, edit runs), journal.keep_syncing)
+  }
+}
+
+fn serve_until_stopped(listener: net.Conn, edit runs: Runs) {
+  tasks.cancel_when(() => server.serve(listener, edit runs), () => { _ = Signal.wait_for_term() })
 }

@@ -1,5 +1,7 @@
 // These tests run the real main on a simulated network, disk and clock.
-import server/scenarios { checkpoint, close, send_sigterm, write_bytes }
+import server/scenarios {
+  checkpoint, close, kill, power_loss, send_sigterm, set_disk_fault, start, wait, write_bytes,
+}
 
 with scenarios
 
@@ -76,5 +78,70 @@ test "of the clients that send different peaks for one place, just one is confir
     replies =
       simulate(only: [], () => tasks.map_index(3, i => send("{i}", "PEAK si 1 1 28.4{i}\n")))
     expect replies.sorted() == ["ERR conflict\n", "ERR conflict\n", "OK PEAK si 1 1\n"]
+  })
+}
+
+test "a restart rebuilds the run, even in the middle of a step" {
+  with_server(() => {
+    _ = send("a", "{declare_silicon}STEP si 1 25\nEND si 1 0\nSTEP si 2 50\nPEAK si 2 1 28.44\n")
+    match each(0..3) {
+      0 => send_sigterm()
+      1 => kill()
+      else => power_loss()
+    }
+
+    start([])
+    expect send("b", "STATUS si\nPEAK si 2 1 28.45\nPEAK si 2 1 28.44\n")
+      == "OK STATUS si next PEAK 2 2\nERR conflict\nOK PEAK si 2 1\n"
+  })
+}
+
+test "whatever fails, a confirmed peak is kept" {
+  with_server(() => {
+    _ = send("setup", "{declare_silicon}STEP si 1 25\n")
+    confirmed = simulate(() => {
+      replies = [1, 2].map(n => send("a{n}", "PEAK si 1 {n} {n}0\n"))
+      replies.count(reply => reply.starts_with("OK"))
+    })
+
+    power_loss()
+    start([])
+    for n in 1..=confirmed { expect send("b", "PEAK si 1 {n} 99\n") == "ERR conflict\n" }
+    expect send("b", "PEAK si 1 1 10\nPEAK si 1 2 20\nSTATUS si\n")
+      == "OK PEAK si 1 1\nOK PEAK si 1 2\nOK STATUS si next PEAK 1 3\n"
+  })
+}
+
+test "a full disk refuses new entries, and still answers questions" {
+  with_server(() => {
+    _ = send("a", declare_silicon)
+    set_disk_fault(:full)
+    expect send("a", "STEP si 1 25\nSTATUS si\n") == "ERR full\nOK STATUS si next STEP 1\n"
+    set_disk_fault(:ok)
+    wait(5s)
+    expect send("a", "STEP si 1 25\n") == "OK STEP si 1\n"
+  })
+}
+
+test "nobody hears of an entry that the disk couldn't sync" {
+  with_server(() => {
+    _ = send("a", declare_silicon)
+    set_disk_fault(:error)
+    reply = write_bytes("a", "STEP si 1 25\n", 5s)
+    expect reply.bytes() == "ERR down\n" and reply.is_closed()
+    expect send("b", "STATUS si\n") == "ERR down\n"
+
+    set_disk_fault(:ok)
+    wait(5s)
+    expect send("c", "STEP si 1 25\n") == "OK STEP si 1\n"
+  })
+}
+
+test "a shutdown confirms what it was saving" {
+  with_server(() => {
+    set_disk_fault(:slow(2s))
+    expect send("a", declare_silicon) == ""
+    send_sigterm()
+    expect send("a", "") == "OK RUN si\n"
   })
 }

@@ -38,7 +38,7 @@ pub fn Run.scan(self, step: StepNumber) -> read Scan? {
 }
 
 // Returns true if the change is the next one, and false if the run already has it.
-fn Run.is_new(self, change: Change) -> Bool fails Refusal {
+pub fn Run.is_new(self, change: Change) -> Bool fails Refusal {
   match change {
     :begin(step, temperature) => {
       if @scan(step) is some(scan) {

@@ -1,7 +1,8 @@
-// The event loop, which owns the runs and serves every client.
+// The event loop, which serves every client.
 import conns { Conns }
 import net
 import tasks
+import ./journal
 import ./runs { Runs }
 import ./session { Session }
 
@@ -17,25 +18,40 @@ const drain_timeout = 2s
 // A client is backed up while its socket has no room for its session's output.
 type Client { session: Session = Session.new(), is_backed_up: Bool = false }
 
+fn Client.has_output_to_send(self) -> Bool { not @is_backed_up and @session.output != "" }
+
 type Server {
-  runs: Runs,
   sockets: Conns<Int> = Conns<Int>.new(limits),
   clients: Map<Int, Client> = Map(),
   next_id: Int = 0,
 }
 
 // Serves until the task is canceled, and then gives clients a moment to take what they're owed.
-pub fn serve(listener: net.Conn, take runs: Runs) {
-  var server = Server { runs }
+pub fn serve(listener: net.Conn, edit runs: Runs) {
+  var server = Server {}
   while not tasks.is_canceled() {
     patience = if server.has_work() { 0s } else { forever }
     tasks.limit_waits(patience, () => server.sockets.wait_and_accept([listener.id()]))
-    server.take_events()
-    server.work()
-    server.send_output()
+
+    // A shutdown lets the round finish, so that what was saved is also confirmed.
+    tasks.uncanceled(forever, () => server.run_round(edit runs))
   }
 
   tasks.uncanceled(drain_timeout, () => server.drain())
+}
+
+// One sync covers the whole round. Every reply waits for it, since even a status or a refusal may
+// show an entry that another client has only just added.
+fn Server.run_round(edit self, edit runs: Runs) {
+  @take_events()
+  @work(edit runs)
+  if @clients.any((_, client) => client.has_output_to_send()) and not journal.sync() {
+    for _, edit client in @clients {
+      if client.has_output_to_send() { client.session.withdraw_output() }
+    }
+  }
+
+  @send_output()
 }
 
 fn Server.has_work(self) -> Bool {
@@ -60,16 +76,16 @@ fn Server.take_events(edit self) {
   }
 }
 
-fn Server.work(edit self) {
+fn Server.work(edit self, edit runs: Runs) {
   for _, edit client in @clients {
-    if not client.is_backed_up { client.session.work(edit @runs) }
+    if not client.is_backed_up { client.session.work(edit runs) }
   }
 }
 
 fn Server.send_output(edit self) {
   var finished = List<Int>()
   for id, edit client in @clients {
-    if not client.is_backed_up and client.session.output != "" {
+    if client.has_output_to_send() {
       match @sockets.send(id, client.session.output) {
         :queued | :closed => client.session.mark_sent()
         :full => client.is_backed_up = true

@@ -1,6 +1,8 @@
 // One client's conversation: the bytes that it has sent, and the text that it's owed. Nothing here
 // waits or touches a socket.
+import ./journal
 import ./protocol { Request }
+import ./run { Refusal }
 import ./runs { Runs }
 
 const max_line_size = 512
@@ -25,6 +27,12 @@ pub fn Session.receive(edit self, bytes: [u8]) {
 pub fn Session.end_input(edit self) { @has_input_ended = true }
 
 pub fn Session.mark_sent(edit self) { @output.clear() }
+
+// Takes back the output, which may show entries that a crash would lose, and ends the session.
+pub fn Session.withdraw_output(edit self) {
+  @output.clear()
+  @dismiss(journal.Unsaved.disk_failure.word)
+}
 
 // Whether `work` has anything left to do.
 pub fn Session.has_work(self) -> Bool { @input.has('\n') or @input.size > max_line_size }
@@ -63,14 +71,20 @@ fn Session.answer_line(edit self, edit runs: Runs, line: [u8]) {
     }
   }
 
-  reply = @answer(edit runs, request) catch refusal { "ERR {refusal.word}\n" }
+  reply = @answer(edit runs, request) catch e {
+    match e {
+      Refusal(refusal) => "ERR {refusal.word}\n"
+      journal.Unsaved(reason) => "ERR {reason.word}\n"
+    }
+  }
+
   @output.add(reply)
 }
 
 fn Session.answer(self, edit runs: Runs, request: Request) -> Text {
   match request {
     :add(entry) => {
-      runs.add(entry)
+      _ = journal.add(edit runs, entry)
       protocol.confirmation(entry)
     }
     :status(name) => protocol.status(name, runs.get(name))
