@@ -145,3 +145,29 @@ test "a shutdown confirms what it was saving" {
     expect send("a", "") == "OK RUN si\n"
   })
 }
+
+// The requests for a whole step.
+fn step(number: Int, temperature: Int, peaks: [Str], name: Str = "si") -> Text {
+  var text = "STEP {name} {number} {temperature}\n"
+  for i, angle in peaks { text.add("PEAK {name} {number} {i + 1} {angle}\n") }
+  text + "END {name} {number} {peaks.size}\n"
+}
+
+// The replies without their confirmations.
+fn reports_in(replies: Str) -> List<Text> {
+  replies.lines().filter(line => not line.starts_with("OK ")).map(line => Text(line))
+}
+
+test "the end of a step is answered with its report, and with the same one if it's sent again" {
+  with_server(() => {
+    replies = send("a", declare_silicon + step(1, 25, ["47.30", "28.44", "35.00"]))
+    expect reports_in(replies) == [
+      "REPORT si 1 25.00 5.431000",
+      "ASSIGNED 1 47.30000 2 2 0 47.30223",
+      "ASSIGNED 2 28.44000 1 1 1 28.44206",
+      "UNASSIGNED 3 35.00000",
+      "DONE si 1",
+    ]
+    expect reports_in(send("b", "END si 1 3\n")) == reports_in(replies)
+  })
+}

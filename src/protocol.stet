@@ -1,6 +1,7 @@
 // Reads requests and words their replies. README.md describes the protocol.
-import ./lattice { Centering }
+import ./lattice { Centering, Reflection }
 import ./matching { Setup }
+import ./report { Report }
 import ./run { Change, Declaration, PeakCount, PeakNumber, Run, StepNumber }
 import ./runs { Entry, Name }
 import ./units { Angle, Angstroms, Celsius, Degrees, Edge, Temperature, Tolerance, Wavelength }
@@ -71,12 +72,14 @@ fn valid<T>(take value: T?, field: Str) -> T { value else fail ParseError.invali
 
 // ## Replies
 
-pub fn confirmation(entry: Entry) -> Text {
+// The reply to an entry that `run` now has.
+pub fn confirmation(entry: Entry, run: Run) -> Text {
   match entry {
     :declare(name, _) => "OK RUN {name}\n"
     :change(name, :begin(step, _)) => "OK STEP {name} {step}\n"
     :change(name, :peak(step, number, _)) => "OK PEAK {name} {step} {number}\n"
-    :change(name, :end(step, _)) => "OK END {name} {step}\n"
+    :change(name, :end(step, _)) =>
+      "OK END {name} {step}\n{report_lines(name, step, run.ended[step - 1])}"
   }
 }
 
@@ -86,3 +89,17 @@ pub fn status(name: Name, run: Run) -> Text {
   scan = run.open else return "OK STATUS {name} next STEP {step}\n"
   "OK STATUS {name} next PEAK {step} {scan.peaks.size + 1}\n"
 }
+
+pub fn report_lines(name: Name, step: Int, report: Report) -> Text {
+  var text = "REPORT {name} {step} {report.scan.temperature} {report.reference}\n"
+  for i, angle in report.scan.peaks {
+    text.add(match report.assignments[i] {
+      some(found) => "ASSIGNED {i + 1} {angle} {indices(found.reflection)} {found.predicted}\n"
+      none => "UNASSIGNED {i + 1} {angle}\n"
+    })
+  }
+
+  text + "DONE {name} {step}\n"
+}
+
+fn indices(reflection: Reflection) -> Text { "{reflection.h} {reflection.k} {reflection.l}" }

@@ -1,6 +1,7 @@
 // One heating run, and the rules for adding to it. Steps and their peaks are numbered from 1, so
 // that whatever is sent twice is recognized, and whatever is skipped is noticed.
 import ./matching { Setup }
+import ./report { Report, Scan }
 import ./units { Angle, Edge, Temperature }
 
 const max_peaks_per_step = 1000
@@ -10,9 +11,6 @@ pub type PeakNumber = Int where 1 <= it <= max_peaks_per_step
 pub type PeakCount = Int where 0 <= it <= max_peaks_per_step
 
 pub data Declaration { setup: Setup, cell: Edge }
-
-// What was measured at one step.
-pub data Scan { temperature: Temperature, peaks: List<Angle> = [] }
 
 pub type Change =
   | begin(step: StepNumber, temperature: Temperature)
@@ -27,14 +25,14 @@ pub table Refusal | word: Str {
 
 pub type Run {
   pub readonly declaration: Declaration,
-  pub readonly ended: List<Scan> = [],
+  pub readonly ended: List<Report> = [],
   pub readonly open: Scan? = none,  // The step after those that have ended, if it has begun.
 }
 
 pub fn Run.new(declaration: Declaration) -> Run { Run { declaration } }
 
 pub fn Run.scan(self, step: StepNumber) -> read Scan? {
-  if step == @ended.size + 1 { @open } else { @ended.get(step - 1) }
+  if step == @ended.size + 1 { @open } else { @ended.get(step - 1)?.scan }
 }
 
 // Returns true if the change is the next one, and false if the run already has it.
@@ -79,6 +77,9 @@ pub fn Run.add(edit self, change: Change) {
       edit scan = @open else panic("a new peak belongs to the open step")
       scan.peaks.push(angle)
     }
-    :end(_, _) => @ended.push(@open.take() else panic("only the open step can end"))
+    :end(_, _) => {
+      scan = @open.take() else panic("only the open step can end")
+      @ended.push(report.analyze(@declaration.setup, @declaration.cell, scan))
+    }
   }
 }

@@ -11,6 +11,12 @@ pub type Entry = declare(name: Name, declaration: Declaration) | change(name: Na
 
 pub Entry is Bytes
 
+pub fn Entry.run_name(self) -> read Name {
+  match self {
+    :declare(name, _) | :change(name, _) => name
+  }
+}
+
 pub type Runs { by_name: Map<Text, Run> = Map() }
 
 pub fn Runs.new() -> Runs { Runs {} }

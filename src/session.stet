@@ -85,7 +85,7 @@ fn Session.answer(self, edit runs: Runs, request: Request) -> Text {
   match request {
     :add(entry) => {
       _ = journal.add(edit runs, entry)
-      protocol.confirmation(entry)
+      protocol.confirmation(entry, runs.get(entry.run_name()))
     }
     :status(name) => protocol.status(name, runs.get(name))
   }
