@@ -166,8 +166,23 @@ test "the end of a step is answered with its report, and with the same one if it
       "ASSIGNED 1 47.30000 2 2 0 47.30223",
       "ASSIGNED 2 28.44000 1 1 1 28.44206",
       "UNASSIGNED 3 35.00000",
+      "NOCELL 2",
       "DONE si 1",
     ]
     expect reports_in(send("b", "END si 1 3\n")) == reports_in(replies)
+  })
+}
+
+test "the cell is followed as it grows, past a step with no peaks and a restart" {
+  with_server(() => {
+    first = send("a", declare_silicon + step(1, 25, ["28.405", "47.238", "56.044"]))
+    expect reports_in(first).has("CELL 5.437937 0.000013 3")
+    expect reports_in(send("a", step(2, 50, []))).has("NOCELL 0")
+    kill()
+    start([])
+
+    // All but the first of these are out of the declared cell's reach.
+    third = send("b", step(3, 75, ["28.357", "47.157", "55.946"]))
+    expect reports_in(third).has("CELL 5.446741 0.000063 3")
   })
 }

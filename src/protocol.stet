@@ -99,6 +99,11 @@ pub fn report_lines(name: Name, step: Int, report: Report) -> Text {
     })
   }
 
+  text.add(match report.cell {
+    some(cell) => "CELL {cell.edge} {cell.error} {report.assigned_count()}\n"
+    none => "NOCELL {report.assigned_count()}\n"
+  })
+
   text + "DONE {name} {step}\n"
 }
 

@@ -27,9 +27,12 @@ pub type Run {
   pub readonly declaration: Declaration,
   pub readonly ended: List<Report> = [],
   pub readonly open: Scan? = none,  // The step after those that have ended, if it has begun.
+  latest_edge: Edge,                // From the last step that had a cell, or else as declared.
 }
 
-pub fn Run.new(declaration: Declaration) -> Run { Run { declaration } }
+pub fn Run.new(declaration: Declaration) -> Run {
+  Run { declaration, latest_edge: declaration.cell }
+}
 
 pub fn Run.scan(self, step: StepNumber) -> read Scan? {
   if step == @ended.size + 1 { @open } else { @ended.get(step - 1)?.scan }
@@ -79,7 +82,9 @@ pub fn Run.add(edit self, change: Change) {
     }
     :end(_, _) => {
       scan = @open.take() else panic("only the open step can end")
-      @ended.push(report.analyze(@declaration.setup, @declaration.cell, scan))
+      findings = report.analyze(@declaration.setup, @latest_edge, scan)
+      if findings.cell is some(cell) { @latest_edge = cell.edge }
+      @ended.push(findings)
     }
   }
 }

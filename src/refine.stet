@@ -1,0 +1,38 @@
+// Refines a cubic cell's edge by least squares.
+import ./matching
+import ./units { Angle, Angstroms, Edge, Wavelength }
+
+// A peak, and the h² + k² + l² of the reflection that it was assigned to.
+pub data Observation { angle: Angle, line: Int }
+
+// The error is one standard deviation, judged by the scatter of the peaks about the fit.
+pub data Cell { edge: Edge, error: Angstroms }
+
+// One peak's equation, y = x / edge.
+data Equation { x: F64, y: F64 }
+
+// Bragg's law is linear in 1 / edge: sin θ = (λ √line / 2) / edge. Dividing both sides by cos θ
+// makes a residual an angle, so that every peak's position counts as equally uncertain.
+fn equation(wavelength: Wavelength, observation: Observation) -> Equation {
+  theta = matching.theta(observation.angle)
+  x = F64(wavelength) * F64(observation.line).sqrt() / 2.0
+  Equation { x: x / theta.cos(), y: theta.tan() }
+}
+
+// Returns none for fewer than three peaks, or for a fit that's outside the range of an Edge.
+pub fn fit(wavelength: Wavelength, observations: [Observation]) -> Cell? {
+  claim if result is not none { observations.size >= 3 }
+
+  if observations.size < 3 { return none }
+  equations = observations.map(observation => equation(wavelength, observation))
+  xx = equations.sum(each => each.x * each.x)
+  edge = xx / equations.sum(each => each.x * each.y)
+  variance = equations.sum(each => (each.y - each.x / edge).powi(2)) / F64(equations.size - 1)
+
+  // The error of 1 / edge is √(variance / xx).
+  error = edge * edge * (variance / xx).sqrt()
+  Cell {
+    edge: try Edge.of(try Angstroms.from_float(edge, :half_even)),
+    error: try Angstroms.from_float(error, :half_even),
+  }
+}

@@ -1,0 +1,62 @@
+import ./units { Degrees }
+
+const copper: Wavelength = 1.540598
+const lines: List<Int> = [3, 4, 8, 11, 12, 16, 19]
+
+fn position(edge: F64, line: Int) -> F64 {
+  2.0 * (F64(copper) * F64(line).sqrt() / (2.0 * edge)).asin().to_degrees()
+}
+
+fn observe(degrees: F64, line: Int) -> Observation {
+  rounded = Degrees.from_float(degrees, :half_even) else panic("it's finite")
+  Observation { angle: Angle.of(rounded) else panic("it's in the pattern"), line }
+}
+
+test "three peaks give a cell, and two don't" {
+  observations = lines.map(line => observe(position(4.04958, line), line))
+  expect fit(copper, observations[..each(0..3)]) is none
+  expect fit(copper, observations[..each(3..=7)]) is some(cell)
+    and (cell.edge - 4.04958).abs() <= 0.000001
+    and cell.error <= 0.000001
+}
+
+test "a fit that leaves the range of cells isn't a cell" {
+  expect fit(copper, lines.map(line => observe(position(100.5, line), line))) is none
+}
+
+type Noise = Int where -300 <= it <= 300  // In ten-thousandths of a degree.
+type Offset = Int where 0 <= it <= 6000   // In thousandths of an ångström.
+
+test "the fit is the edge that a plain search finds, with the textbook's error" (
+  offset: Offset,
+  noise: [Noise; 7],
+) {
+  true_edge = 3.6 + F64(offset) / 1000.0
+  observations = List.filled_by(
+    7,
+    i => observe(position(true_edge, lines[i]) + F64(noise[i]) / 10_000.0, lines[i]),
+  )
+
+  var low = true_edge - 0.1, high = true_edge + 0.1
+  for _ in 0..60 {
+    third = (high - low) / 3.0
+    if misfit(observations, low + third) < misfit(observations, high - third) {
+      high -= third
+    } else {
+      low += third
+    }
+  }
+
+  slopes = lines.sum(line => ((position(low + 1e-6, line) - position(low, line)) / 1e-6).powi(2))
+  error = (misfit(observations, low) / 6.0 / slopes).sqrt()
+
+  // The fit is linearized, which is worth under a hundredth of its error.
+  cell = fit(copper, observations) else panic("there are seven peaks")
+  expect (F64(cell.edge) - low).abs() <= 1e-6 + error / 100.0
+  expect (F64(cell.error) - error).abs() <= 1e-6 + error / 100.0
+}
+
+// The sum of the squared differences in 2θ.
+fn misfit(observations: [Observation], edge: F64) -> F64 {
+  observations.sum(each => (F64(each.angle) - position(edge, each.line)).powi(2))
+}
