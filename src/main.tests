@@ -186,3 +186,13 @@ test "the cell is followed as it grows, past a step with no peaks and a restart"
     expect reports_in(third).has("CELL 5.446741 0.000063 3")
   })
 }
+
+test "a transition is flagged at the temperature where a line splits, and not before or after" {
+  with_server(() => {
+    cubic: List<Str> = ["28.44", "47.30", "56.12"]
+    expect not send("a", declare_silicon + step(1, 25, cubic)).contains("TRANSITION")
+    expect reports_in(send("a", step(2, 50, ["28.44", "47.25", "56.12", "47.35"]))).last_items(3)
+      == ["SPLIT 2 2 0 2 4", "TRANSITION 50.00", "DONE si 2"]
+    expect not send("a", step(3, 75, cubic)).contains("TRANSITION")
+  })
+}

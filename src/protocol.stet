@@ -104,7 +104,16 @@ pub fn report_lines(name: Name, step: Int, report: Report) -> Text {
     none => "NOCELL {report.assigned_count()}\n"
   })
 
+  for line in report.split_lines { text.add("SPLIT {describe_split(report, line)}\n") }
+  if report.is_transition() { text.add("TRANSITION {report.scan.temperature}\n") }
   text + "DONE {name} {step}\n"
+}
+
+// The line's indices, and then the numbers of its peaks.
+fn describe_split(report: Report, line: Int) -> Text {
+  peaks = report.peaks_on(line)
+  first = report.assignments[peaks[0]] else panic("a peak on a line is assigned")
+  "{indices(first.reflection)} {peaks.map(i => "{i + 1}").join(" ")}"
 }
 
 fn indices(reflection: Reflection) -> Text { "{reflection.h} {reflection.k} {reflection.l}" }

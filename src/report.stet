@@ -15,6 +15,7 @@ pub type Report {
   pub readonly reference: Edge,                 // The cell that predicted the positions.
   pub readonly assignments: List<Assignment?>,  // One for each peak.
   pub readonly cell: Cell?,
+  pub readonly split_lines: List<Int>,  // The h² + k² + l² of each line that has split.
 }
   // A peak has at most one reflection, which is allowed and within the tolerance.
   claim @assignments.size == @scan.peaks.size and every i, each in @assignments {
@@ -24,6 +25,22 @@ pub type Report {
   }
   // There's a cell only if at least three peaks were assigned.
   claim @cell is none or @assignments.count(each => each is not none) >= 3
+  // Two peaks share a line only if it's reported as split.
+  claim every line: Int {
+    if has_two_peaks(@assignments, line) { @split_lines.has(line) }
+  }
+  // A line that's reported as split has two peaks.
+  claim every line in @split_lines { has_two_peaks(@assignments, line) }
+  // One peak that was found twice can't pass for two.
+  claim every j, each in @assignments {
+    if each is not none { not @scan.peaks[..j].has(@scan.peaks[j]) }
+  }
+
+spec fn has_two_peaks(assignments: [Assignment?], line: Int) -> Bool {
+  assignments.count(each => line_of(each) == line) >= 2
+}
+
+fn line_of(assignment: Assignment?) -> Int? { (try assignment).reflection.line() }
 
 // `expected` is the cell before this step. As the lattice expands, the high-angle lines are the
 // first to move out of its reach, so the peaks are matched again from the refined cell until it
@@ -48,7 +65,7 @@ fn match_and_fit(setup: Setup, reference: Edge, scan: Scan) -> Report {
 
   assignments = matching.assign(setup, reference, scan.peaks)
   cell = refine.fit(setup.wavelength, observations(scan.peaks, assignments))
-  Report { setup, scan, reference, assignments, cell }
+  Report { setup, scan, reference, assignments, cell, split_lines: shared_lines(assignments) }
 }
 
 fn observations(peaks: [Angle], assignments: [Assignment?]) -> List<Observation> {
@@ -63,6 +80,37 @@ fn observations(peaks: [Angle], assignments: [Assignment?]) -> List<Observation>
   }
 
   found
+}
+
+// The lines that more than one peak is assigned to, from the lowest.
+fn shared_lines(assignments: [Assignment?]) -> List<Int> {
+  claim every line: Int { result.has(line) == has_two_peaks(assignments, line) }
+
+  var seen = Set<Int>(), shared = List<Int>()
+  for at, each in assignments {
+    invariant every line: Int {
+      seen.has(line) == (assignments[..at].count(other => line_of(other) == line) >= 1)
+    }
+
+    invariant every line: Int { shared.has(line) == has_two_peaks(assignments[..at], line) }
+
+    line = line_of(each) else continue
+    if not seen.add(line) { shared.push_unique(line) }
+  }
+
+  shared.sorted()
+}
+
+pub fn Report.is_transition(self) -> Bool {
+  // A transition is flagged exactly when some line has two peaks.
+  claim result == any line: Int { has_two_peaks(@assignments, line) }
+
+  not @split_lines.is_empty()
+}
+
+// The positions in the scan of the peaks that are assigned to a line.
+pub fn Report.peaks_on(self, line: Int) -> List<Int> {
+  List.filled_by(@assignments.size, i => i).filter(i => line_of(@assignments[i]) == line)
 }
 
 pub fn Report.assigned_count(self) -> Size { @assignments.count(each => each is not none) }

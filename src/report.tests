@@ -20,3 +20,37 @@ test "an impurity's peaks don't move the cell" {
 test "a peak that's found twice doesn't make up the three" {
   expect analyze_silicon([28.44, 47.3, 28.44]).cell is none
 }
+
+// Barium titanate, whose cubic cell distorts as it's cooled through 130 °C and again through 5 °C.
+fn analyze_titanate(peaks: [Angle]) -> Report {
+  setup = Setup { centering: :primitive, wavelength: 1.540598, tolerance: 0.4 }
+  analyze(setup, 4.009, Scan { temperature: 25, peaks: copy peaks })
+}
+
+test "a cubic pattern isn't a transition, even beside a stray peak or with a peak found twice" {
+  report = analyze_titanate([22.156, 31.534, 38.878, 45.199, 45.199, 45.9])
+  expect report.assigned_count() == 4 and not report.is_transition()
+}
+
+test "each line that splits is reported once, whatever the order of the peaks" {
+  peaks: List<Angle> = [22.01, 22.24, 31.48, 31.65, 38.89, 44.88, 45.2, 45.38]
+  report = analyze_titanate(each(peaks, peaks.reversed()))
+  expect report.split_lines == [1, 2, 4] and report.is_transition()
+  expect report.peaks_on(4).size == 3 and report.assigned_count() == 8
+}
+
+test "a split is flagged even when there are too few peaks for a cell" {
+  report = analyze_titanate([44.88, 45.38])
+  expect report.is_transition() and report.cell is none
+}
+
+test "two lines that are closer than the tolerance aren't taken for a split" {
+  setup = Setup { centering: :primitive, wavelength: 1, tolerance: 1 }
+  report = analyze(setup, 10, Scan { temperature: 25, peaks: [59.66865, 60] })
+  expect report.assigned_count() == 2 and not report.is_transition()
+}
+
+test "any scan can be analyzed" (setup: Setup, expected: Edge, scan: Scan) {
+  report = analyze(setup, expected, scan)
+  expect report.split_lines.all(line => report.peaks_on(line).size >= 2)
+}
