@@ -196,3 +196,50 @@ test "a transition is flagged at the temperature where a line splits, and not be
     expect not send("a", step(3, 75, cubic)).contains("TRANSITION")
   })
 }
+
+fn cubic_step(number: Int) -> Text { step(number, 25 * number, ["28.44", "47.30", "56.12"]) }
+
+test "a watcher gets the steps that it missed, and then each one as it ends" {
+  with_server(() => {
+    expect send("watcher", "WATCH si 1\n") == "ERR unknown-run\n"
+    _ = send("a", declare_silicon + cubic_step(1))
+    second = reports_in(send("a", cubic_step(2)))
+    expect send("watcher", "WATCH si 2\n") == "OK WATCH si 2\n{second.join("\n")}\n"
+    expect send("early", "WATCH si 4\n") == "OK WATCH si 4\n"
+
+    // Neither a repeat nor another run's step is news.
+    _ = send("a", "{cubic_step(2)}RUN w I 3.165 1.54 0.1\n{step(1, 25, [], name: "w")}")
+    third = reports_in(send("a", cubic_step(3)))
+    expect reports_in(send("watcher", "")) == third
+    expect send("early", "") == ""
+  })
+}
+
+test "whatever fails, a report that a watcher has seen is there after a restart" {
+  with_server(() => {
+    _ = send("setup", declare_silicon + cubic_step(1))
+    before = send("watcher", "WATCH si 1\n")
+    (_, news) = simulate(() => tasks.all(() => send("a", cubic_step(2)), () => send("watcher", "")))
+    power_loss()
+    start([])
+    expect send("later", "WATCH si 1\n").starts_with(before + news.trim_suffix("ERR down\n"))
+  })
+}
+
+test "a watcher that stops reading holds nobody up, and misses nothing" {
+  set_time_limit(120s)
+  with_server(() => {
+    _ = send("a", declare_silicon)
+    _ = send("slow", "WATCH si 1\n")
+
+    // These reports come to more than the socket and the server's buffer hold.
+    angles = List.filled_by(500, i => "{10 + i / 10}.{i % 10}")
+    var expected = List<Text>()
+    for number in 1..=40 {
+      expected.append(reports_in(send("a", step(number, 25, angles.map(angle => angle[..])))))
+      expect expected.last() == "DONE si {number}"
+    }
+
+    expect reports_in(send("slow", "")) == expected
+  })
+}

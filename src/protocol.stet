@@ -8,7 +8,7 @@ import ./units { Angle, Angstroms, Celsius, Degrees, Edge, Temperature, Toleranc
 
 // ## Requests
 
-pub type Request = add(Entry) | status(Name)
+pub type Request = add(Entry) | status(Name) | watch(Name, StepNumber)
 
 pub type ParseError = not_a_request | invalid(field: Text)
 
@@ -22,6 +22,7 @@ pub fn parse(line: [u8]) -> Request fails ParseError {
     ["PEAK", name, step, number, angle] => change(name, parse_peak(step, number, angle))
     ["END", name, step, count] => change(name, parse_end(step, count))
     ["STATUS", name] => :status(parse_name(name))
+    ["WATCH", name, step] => :watch(parse_name(name), parse_step(step))
     else => fail :not_a_request
   }
 }

@@ -30,7 +30,7 @@ type Server {
 pub fn serve(listener: net.Conn, edit runs: Runs) {
   var server = Server {}
   while not tasks.is_canceled() {
-    patience = if server.has_work() { 0s } else { forever }
+    patience = if server.has_work(runs) { 0s } else { forever }
     tasks.limit_waits(patience, () => server.sockets.wait_and_accept([listener.id()]))
 
     // A shutdown lets the round finish, so that what was saved is also confirmed.
@@ -51,12 +51,12 @@ fn Server.run_round(edit self, edit runs: Runs) {
     }
   }
 
-  @send_output()
+  @send_output(runs)
 }
 
-fn Server.has_work(self) -> Bool {
+fn Server.has_work(self, runs: Runs) -> Bool {
   @clients.any((_, client) => {
-    not client.is_backed_up and (client.session.has_work() or client.session.output != "")
+    not client.is_backed_up and (client.session.has_work(runs) or client.session.output != "")
   })
 }
 
@@ -82,7 +82,7 @@ fn Server.work(edit self, edit runs: Runs) {
   }
 }
 
-fn Server.send_output(edit self) {
+fn Server.send_output(edit self, runs: Runs) {
   var finished = List<Int>()
   for id, edit client in @clients {
     if client.has_output_to_send() {
@@ -93,8 +93,8 @@ fn Server.send_output(edit self) {
     }
 
     // Reading no more until the session has caught up is what bounds its input.
-    @sockets.pause(id, client.session.has_work())
-    if client.session.is_over() and client.session.output == "" { finished.push(id) }
+    @sockets.pause(id, client.session.has_work(runs))
+    if client.session.is_over(runs) and client.session.output == "" { finished.push(id) }
   }
 
   for id in finished {

@@ -2,18 +2,28 @@
 // waits or touches a socket.
 import ./journal
 import ./protocol { Request }
-import ./run { Refusal }
-import ./runs { Runs }
+import ./report { Report }
+import ./run { Refusal, StepNumber }
+import ./runs { Name, Runs }
 
 const max_line_size = 512
 
 // A session stops working once it's owed this much, so a client that doesn't read costs little.
 const output_batch_size = 64 << 10
 
+// A watcher only has a place in the run, so it can fall any way behind without a queue growing.
+data Watch { name: Name, next_step: StepNumber }
+
+fn Watch.next_report(self, runs: Runs) -> read Report? {
+  run = runs.get(@name) catch _ { panic("a run is never removed") }
+  run.ended.get(@next_step - 1)
+}
+
 pub type Session {
   input: List<u8> = [],
   has_input_ended: Bool = false,
   is_dismissed: Bool = false,
+  watch: Watch? = none,
   pub readonly output: Text = "",
 }
 
@@ -35,16 +45,28 @@ pub fn Session.withdraw_output(edit self) {
 }
 
 // Whether `work` has anything left to do.
-pub fn Session.has_work(self) -> Bool { @input.has('\n') or @input.size > max_line_size }
+pub fn Session.has_work(self, runs: Runs) -> Bool {
+  @input.has('\n')
+    or @input.size > max_line_size
+    or (@watch is some(watch) and watch.next_report(runs) is not none)
+}
 
 // Whether nothing more will be added to the output.
-pub fn Session.is_over(self) -> Bool { @is_dismissed or (@has_input_ended and not @has_work()) }
+pub fn Session.is_over(self, runs: Runs) -> Bool {
+  @is_dismissed or (@has_input_ended and not @has_work(runs))
+}
 
-// Answers the requests that have arrived, until there's a batch of output.
+// Catches up with the watched run and answers requests, until there's a batch of output.
 pub fn Session.work(edit self, edit runs: Runs) {
   input = replace(edit @input, [])
   var rest = input[..]
   while @output.size < output_batch_size {
+    if edit @watch is some(watch) and watch.next_report(runs) is some(report) {
+      @output.add(protocol.report_lines(watch.name, watch.next_step, report))
+      watch.next_step += 1
+      continue
+    }
+
     (line, after) = rest.cut('\n')
     if line.size > max_line_size { return @dismiss("too-long") }
     rest = after else break
@@ -58,6 +80,7 @@ pub fn Session.work(edit self, edit runs: Runs) {
 fn Session.dismiss(edit self, reason: Str) {
   @output.add("ERR {reason}\n")
   @input.clear()
+  @watch = none
   @is_dismissed = true
 }
 
@@ -81,12 +104,17 @@ fn Session.answer_line(edit self, edit runs: Runs, line: [u8]) {
   @output.add(reply)
 }
 
-fn Session.answer(self, edit runs: Runs, request: Request) -> Text {
+fn Session.answer(edit self, edit runs: Runs, request: Request) -> Text {
   match request {
     :add(entry) => {
       _ = journal.add(edit runs, entry)
       protocol.confirmation(entry, runs.get(entry.run_name()))
     }
     :status(name) => protocol.status(name, runs.get(name))
+    :watch(name, next_step) => {
+      _ = runs.get(name)  // This refuses a run that hasn't been declared.
+      @watch = Watch { name, next_step }
+      "OK WATCH {name} {next_step}\n"
+    }
   }
 }
