@@ -243,3 +243,24 @@ test "a watcher that stops reading holds nobody up, and misses nothing" {
     expect reports_in(send("slow", "")) == expected
   })
 }
+
+test "a step is logged when it ends, and not again for a repeat or a restart" {
+  with_server(() => {
+    since = checkpoint()
+    requests = declare_silicon + step(1, 25, ["28.44", "35", "47.25", "47.35"])
+    _ = send("a", requests + requests)
+    kill()
+    start([])
+    about_step = ` run="si" step=1 celsius=25.00`
+    expect since.log_lines()
+        .filter_map(line => line.strip_suffix(about_step).map(rest => Text(rest)))
+      == [
+        "info: peak assigned angle=28.44000 hkl=1,1,1 predicted=28.44067",
+        "info: peak unassigned angle=35.00000",
+        "info: peak assigned angle=47.25000 hkl=2,2,0 predicted=47.29982",
+        "info: peak assigned angle=47.35000 hkl=2,2,0 predicted=47.29982",
+        "info: cell refined edge=5.431261 error=0.003542 peaks=3",
+        "warn: likely transition split_lines=[8]",
+      ]
+  })
+}

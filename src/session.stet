@@ -5,6 +5,7 @@ import ./protocol { Request }
 import ./report { Report }
 import ./run { Refusal, StepNumber }
 import ./runs { Name, Runs }
+import ./step_log
 
 const max_line_size = 512
 
@@ -107,8 +108,13 @@ fn Session.answer_line(edit self, edit runs: Runs, line: [u8]) {
 fn Session.answer(edit self, edit runs: Runs, request: Request) -> Text {
   match request {
     :add(entry) => {
-      _ = journal.add(edit runs, entry)
-      protocol.confirmation(entry, runs.get(entry.run_name()))
+      is_new = journal.add(edit runs, entry)
+      run = runs.get(entry.run_name())
+      if is_new and entry is :change(name, :end(step, _)) {
+        step_log.write(name, step, run.ended[step - 1])
+      }
+
+      protocol.confirmation(entry, run)
     }
     :status(name) => protocol.status(name, runs.get(name))
     :watch(name, next_step) => {
