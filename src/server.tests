@@ -1,0 +1,126 @@
+// These tests play scripted clients against the event loop, to try the ways a connection can end.
+import fake_net
+import system { FakeDisk }
+import test_peers { Step, with_peers }
+import server/wal
+
+with fake_net, Fs, Disk, FileInfo, FileControl = FakeDisk.new()
+
+const dial = Step { after_ms: 50, action: :dial(7000) }
+
+// Barium titanate is cooled until 200 splits.
+const requests: List<Text> = [
+  "RUN bto P 4.009 1.540598 0.4\n",
+  "STEP bto 1 150\n",
+  "PEAK bto 1 1 22.156\n",
+  "PEAK bto 1 2 38.878\n",
+  "PEAK bto 1 3 45.199\n",
+  "END bto 1 3\n",
+  "STEP bto 2 100\n",
+  "PEAK bto 2 1 38.885\n",
+  "PEAK bto 2 2 44.990\n",
+  "PEAK bto 2 3 45.320\n",
+  "END bto 2 3\n",
+]
+
+fn run_server() {
+  var runs = Runs.new()
+  var log = journal.open("data", edit runs)
+  listener = net.listen("127.0.0.1", 7000)
+  with wal.Wal = edit log {
+    tasks.cancel_when(() => serve(listener, edit runs), journal.keep_syncing)
+  }
+}
+
+// Runs the acquisition client, which answers each line that it's sent by `respond`. Afterward a
+// second client asks for the whole run and shuts its side down. Returns what that one is sent.
+fn play(script: [Step], respond: fn(Str) -> List<Step>) -> Text {
+  export = [
+    Step { after_ms: 5000, action: :dial(7000) },
+    test_peers.send(10, "WATCH bto 1\n"),
+    Step { action: :shutdown },
+  ]
+  var exported = "", is_complete = false
+  outcome = with_peers(
+    10s,
+    [],
+    [
+      test_peers.Client { name: "acquisition", steps: copy script },
+      test_peers.Client { name: "export", steps: copy export },
+    ],
+    (event, received) => {
+      var steps = List<Step>()
+      while test_peers.read_line(edit received) is some(bytes) {
+        line = bytes.utf8_lossy()
+        if event.peer == "export" { exported.add("{line}\n") } else { steps.append(respond(line)) }
+      }
+
+      if event.peer == "export" and event.kind is :ended { is_complete = true }
+      steps
+    },
+    () => run_server() catch e { panic("the server didn't start: {e}") },
+  )
+  expect outcome.unfinished_steps.is_empty() and is_complete
+  exported
+}
+
+// The requests that are left, by the reply to STATUS.
+fn remaining(status: Str) -> Text {
+  done = match status.words().list() {
+    ["ERR", "unknown-run"] => 0
+    [_, _, _, "next", "STEP", step] => 5 * (step.to_int() else panic("no step")) - 4
+    [_, _, _, "next", "PEAK", step, peak] => {
+      5 * (step.to_int() else panic("no step")) - 4 + (peak.to_int() else panic("no peak"))
+    }
+    else => panic("that isn't a status")
+  }
+
+  requests[done..].join("")
+}
+
+const whole_run = """
+  OK WATCH bto 1
+  REPORT bto 1 150.00 4.008969
+  ASSIGNED 1 22.15600 1 0 0 22.15585
+  ASSIGNED 2 38.87800 1 1 1 38.87799
+  ASSIGNED 3 45.19900 2 0 0 45.19907
+  CELL 4.008969 0.000007 3
+  DONE bto 1
+  REPORT bto 2 100.00 4.011502
+  ASSIGNED 1 38.88500 1 1 1 38.85246
+  ASSIGNED 2 44.99000 2 0 0 45.16895
+  ASSIGNED 3 45.32000 2 0 0 45.16895
+  CELL 4.011502 0.008533 3
+  SPLIT 2 0 0 2 3
+  TRANSITION 100.00
+  DONE bto 2
+  """
+
+test "a client that's cut off at any byte resumes, and the run comes out the same" {
+  stream = requests.join("")
+  script = [
+    dial,
+    test_peers.send(10, stream[..each(0..=requests.join("").size)]),
+    Step { after_ms: 50, action: each(:close, :reset) },
+    dial,
+    test_peers.send(10, "STATUS bto\n"),
+  ]
+  exported = play(script, line => {
+    is_status = line.starts_with("OK STATUS") or line == "ERR unknown-run"
+    expect is_status or not line.starts_with("ERR")
+    if is_status { [test_peers.send(10, remaining(line))] } else { [] }
+  })
+
+  expect exported == "{whole_run}\n"
+}
+
+test "a client may instead send the whole run again, and hang up without reading" {
+  script = [
+    dial,
+    test_peers.send(10, requests[..each(0..requests.size)].join("")),
+    dial,
+    test_peers.send(10, requests.join("")),
+    Step { action: :close },
+  ]
+  expect play(script, _ => []) == "{whole_run}\n"
+}
