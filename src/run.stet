@@ -29,6 +29,8 @@ pub type Run {
   pub readonly open: Scan? = none,  // The step after those that have ended, if it has begun.
   latest_edge: Edge,                // From the last step that had a cell, or else as declared.
 }
+  // Every step was judged by the centering, wavelength and tolerance that were declared.
+  claim every each in @ended { each.setup == @declaration.setup }
 
 pub fn Run.new(declaration: Declaration) -> Run {
   Run { declaration, latest_edge: declaration.cell }
@@ -73,6 +75,25 @@ pub fn Run.is_new(self, change: Change) -> Bool fails Refusal {
 
 // Makes a change, unless the run already has it.
 pub fn Run.add(edit self, change: Change) {
+  // The declaration and the steps that have ended never change, and a refusal changes nothing.
+  claim @declaration == old @declaration
+  claim @ended.size >= old @ended.size and @ended[..old @ended.size] == old @ended
+  claim if fails { self == old self }
+
+  // A peak that's accepted is in the place that its sender gave, and so can't be counted twice.
+  claim if succeeds and change is :peak(step, number, angle) {
+    @scan(step) is some(scan) and scan.peaks.get(number - 1) == angle
+  }
+
+  claim if succeeds and change is :peak(step, number, _) and (old self).scan(step) is some(before) {
+    if number <= before.peaks.size { self == old self }
+  }
+
+  // A step ends with just as many peaks as its sender counted.
+  claim if succeeds and change is :end(step, count) {
+    step <= @ended.size and @ended[step - 1].scan.peaks.size == count
+  }
+
   if not @is_new(change) { return }
   match change {
     :begin(_, temperature) => @open = Scan { temperature }
