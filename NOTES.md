@@ -15,3 +15,19 @@
 5. Nothing that the server has confirmed or reported is lost or changed, even by a crash or a power failure.
 6. Sending something again never counts it twice, and a step never ends with a peak missing.
 7. A watcher gets every step that it asked for, once and in order, and can't hold up the acquisition.
+
+## Other rules that a user would notice
+- A peak that's in reach of two lines goes to the nearer, and to the lower one if it's exactly halfway. A peak at exactly the tolerance is assigned.
+- A line is named by its reflection with the largest h, so 221 is reported as 300.
+- A position that's repeated within a step is the same peak found twice, so the repeat is left unassigned.
+- Angles are rounded to 5 places, lengths to 6 and temperatures to 2. A peak's angle is between 0° and 180°, exclusive.
+- The fit weighs every peak's 2θ equally, and refines no zero offset or sample displacement.
+- A fit outside 1 to 100 Å is reported as `NOCELL`. After a step with no cell, the next is matched from the last cell that there was.
+- The temperature may hold or fall, and a step may have no peaks.
+- The journal holds what was sent, and a restart works the reports out again. So a change to the analysis would also change past reports.
+- A run is never removed. To start afresh, use a new data folder. Two million peaks take about 110 MB of memory and 80 MB of disk, and a restart with them takes a few seconds.
+- A step is logged when it ends, before it's synced, so a power failure can lose a step that was logged but never confirmed.
+- A connection watches one run at a time, and a second `WATCH` replaces the first.
+- A client that shuts its side down is sent its replies and the watched reports so far, and is then closed. A last line with no newline is ignored, and so are blank lines.
+- 500 clients can be connected, and more wait their turn. An idle one is kept, but one that takes none of its output for a minute is dropped.
+- The exit code is 2 for a bad option, 3 if another server has the journal, 4 if it's damaged, and 1 for any other failure.
