@@ -1,6 +1,7 @@
 // These tests run the real main on a simulated network, disk and clock.
 import server/scenarios {
-  checkpoint, close, kill, power_loss, send_sigterm, set_disk_fault, start, wait, write_bytes,
+  checkpoint, close, kill, power_loss, read_file_bytes, run_command, send_sigterm, set_disk_fault,
+  start, wait, write_bytes, write_file,
 }
 
 with scenarios
@@ -262,5 +263,63 @@ test "a step is logged when it ends, and not again for a repeat or a restart" {
         "info: cell refined edge=5.431261 error=0.003542 peaks=3",
         "warn: likely transition split_lines=[8]",
       ]
+  })
+}
+
+// ## A journal that an earlier build saved
+// A restart works the reports out again, so these fail if the journal's form or the analysis
+// changes. That would alter runs that users already have, so don't make golden/ afresh to get them
+// to pass. golden/README.md says what's in it.
+
+const saved_files = embed "golden/data/"
+const saved_requests: Str = embed "golden/requests.txt"
+const saved_replies: Str = embed "golden/replies.txt"
+
+// The server isn't running when the scenario begins.
+fn with_saved_journal(scenario: fn()) {
+  scenarios.run(main, autostart: false, settings: ["--listen", "127.0.0.1:8090"], () => {
+    for (name, contents) in saved_files { write_file("data/{name}", contents) }
+    scenario()
+  })
+}
+
+// Asks for the reports and the status of each run in the saved journal.
+fn export_saved_runs(connection: Str) -> Text {
+  var requests = ""
+  for line in saved_requests.lines() {
+    if line.words().list() is ["RUN", name, ..] { requests.add("WATCH {name} 1\nSTATUS {name}\n") }
+  }
+
+  send(connection, requests)
+}
+
+test "an earlier build's journal gives the very reports that it gave then" {
+  with_saved_journal(() => {
+    start([])
+    expect export_saved_runs("a").lines() == saved_replies.lines()
+  })
+}
+
+test "an earlier build's runs have all that was sent, and can be carried on" {
+  with_saved_journal(() => {
+    start([])
+    expect not send("a", saved_requests).contains("ERR")
+    expect export_saved_runs("b").lines() == saved_replies.lines()
+
+    ending = reports_in(send("a", "PEAK si 5 3 55.91\nEND si 5 3\n"))
+    expect ending.has("CELL 5.449862 0.000099 3")
+    power_loss()
+    start([])
+    expect reports_in(send("c", "WATCH si 5\n")) == ending
+  })
+}
+
+test "the server won't start on a journal that's damaged or cut short" {
+  with_saved_journal(() => {
+    var journal = read_file_bytes("data/journal.0") else panic("it has just been written")
+    if each(true, false) { journal[1000] ^= 1 } else { journal.truncate(1000) }
+    write_file("data/journal.0", journal)
+    expect run_command("--listen 127.0.0.1:8090").exit_code == 4
+    expect read_file_bytes("data/journal.0") == journal
   })
 }

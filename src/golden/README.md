@@ -1,0 +1,16 @@
+# A journal to keep reading
+The build of commit a329f41 was sent requests.txt, and was then stopped. data/ is its data folder, and replies.txt is what it answered to `WATCH name 1` and `STATUS name` for each run. src/main.tests expects every later build to answer the same from that folder.
+
+Don't change these files. To cover something new, save another journal beside this one.
+
+| Run | What it pins down |
+|-|-|
+| si | Matching again from the refined cell, carrying a cell past steps with none, a repeated position, and a step that's left open |
+| BaTiO3_cooling-2.b | A primitive lattice, lines split in two and three, and a split with no cell |
+| w | A body-centered lattice, at another wavelength |
+| drift | A step that's still moving when it reaches the limit on rematches |
+| lost | A step that would have no cell if it were matched from its own refined one |
+| limits | Peaks at the tolerance, and just past it |
+| halfway | A peak that's exactly between two lines |
+| huge | A fit that's over 100 Å |
+| empty | A run with no steps |

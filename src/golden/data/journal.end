@@ -1,0 +1,2 @@
+
+2730961958 3459 96 1 15
