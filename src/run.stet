@@ -33,6 +33,8 @@ pub type Run {
   claim every each in @ended { each.setup == @declaration.setup }
 
 pub fn Run.new(declaration: Declaration) -> Run {
+  claim result.declaration == declaration and result.ended.is_empty() and result.open is none
+
   Run { declaration, latest_edge: declaration.cell }
 }
 
@@ -40,8 +42,44 @@ pub fn Run.scan(self, step: StepNumber) -> read Scan? {
   if step == @ended.size + 1 { @open } else { @ended.get(step - 1)?.scan }
 }
 
+// Whether the run has just what a change says: that temperature for the step, that angle in that
+// place, or the step ended with that many peaks.
+pub spec fn Run.holds(self, change: Change) -> Bool {
+  (:begin(step, _) | :peak(step, _, _) | :end(step, _)) = change
+  if step <= @ended.size {
+    agrees(@ended[step - 1].scan, change)
+  } else {
+    step == @ended.size + 1
+      and change is not :end(_, _)
+      and @open is some(scan)
+      and agrees(scan, change)
+  }
+}
+
+spec fn agrees(scan: Scan, change: Change) -> Bool {
+  match change {
+    :begin(_, temperature) => scan.temperature == temperature
+    :peak(_, number, angle) => number <= scan.peaks.size and scan.peaks[number - 1] == angle
+    :end(_, count) => scan.peaks.size == count
+  }
+}
+
+// Whether a change carries on from where the run has got to.
+pub spec fn Run.awaits(self, change: Change) -> Bool {
+  match change {
+    :begin(step, _) => step == @ended.size + 1 and @open is none
+    :peak(step, number, _) =>
+      step == @ended.size + 1 and @open is some(scan) and number == scan.peaks.size + 1
+    :end(step, count) =>
+      step == @ended.size + 1 and @open is some(scan) and count == scan.peaks.size
+  }
+}
+
 // Returns true if the change is the next one, and false if the run already has it.
 pub fn Run.is_new(self, change: Change) -> Bool fails Refusal {
+  claim succeeds == (@awaits(change) or @holds(change))
+  claim if succeeds { result == @awaits(change) and result != @holds(change) }
+
   match change {
     :begin(step, temperature) => {
       if @scan(step) is some(scan) {
@@ -79,6 +117,28 @@ pub fn Run.add(edit self, change: Change) {
   claim @declaration == old @declaration
   claim @ended.size >= old @ended.size and @ended[..old @ended.size] == old @ended
   claim if fails { self == old self }
+
+  // The next change is accepted, and so is any repeat, which changes nothing. The rest are refused.
+  claim succeeds == ((old self).awaits(change) or (old self).holds(change))
+  claim if (old self).holds(change) { self == old self }
+
+  // The run holds all that it has accepted, and nothing else.
+  claim every other: Change {
+    @holds(other) == ((old self).holds(other) or (succeeds and other == change))
+  }
+
+  // A step begins empty, grows by one peak at a time, and ends as it stands.
+  claim if (old self).awaits(change) {
+    match change {
+      :begin(_, temperature) => @ended == old @ended and @open == Scan { temperature }
+      :peak(_, _, angle) => @ended == old @ended
+        and old @open is some(before)
+        and @open is some(after)
+        and after.temperature == before.temperature
+        and after.peaks == before.peaks + [angle]
+      :end(step, _) => @ended.size == step and old @open == @ended[step - 1].scan and @open is none
+    }
+  }
 
   // A peak that's accepted is in the place that its sender gave, and so can't be counted twice.
   claim if succeeds and change is :peak(step, number, angle) {
