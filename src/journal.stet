@@ -17,6 +17,11 @@ pub fn open(folder: Path, edit runs: Runs) -> wal.Writer {
 }
 
 fn replay(edit runs: Runs, record: [u8]) -> Bool {
+  // A record is never skipped. If it can't be added, the journal isn't opened.
+  claim if result {
+    bytes.try_decode<Entry>(record) is some(saved) and runs.holds(saved)
+  }
+
   entry = bytes.try_decode<Entry>(record) else return false
   runs.add(entry) catch _ { return false }
   true
@@ -28,6 +33,15 @@ pub fn keep_syncing() { wal.run_writer(_ => false, _ => false) }
 // Adds an entry to the journal and to the runs, or to neither, and returns false if it's a repeat.
 // It isn't durable until `sync` says so.
 pub fn add(edit runs: Runs, entry: Entry) -> Bool {
+  // The runs only get an entry that the journal has taken, and the journal gets each entry once.
+  claim before Runs.add(_, added) { wal.write(bytes.encode(added)) returned _ }
+  claim before wal.write(record) {
+    record == bytes.encode(entry) and (old runs).awaits(entry) and not wal.write called
+  }
+
+  claim if succeeds { runs.holds(entry) and result != (old runs).holds(entry) }
+  claim if fails or not result { identical(runs, old runs) and not wal.write returned _ }
+
   if not runs.is_new(entry) { return false }
   if not config.has_memory_for_growth() { fail Unsaved.no_room }
   _ = wal.write(bytes.encode(entry)) catch reason {

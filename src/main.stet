@@ -9,6 +9,10 @@ import ./journal
 import ./runs { Runs }
 import ./server
 
+// The runs only change along with the journal, so that a restart can rebuild them.
+claim never uses Runs.add except [journal.add, journal.open]
+claim never uses wal.write except [journal.add]
+
 data Options is cli.Cli {
   listen: net.Address,  // where clients connect
   data: cli.File?,      // the folder that holds the journal (data by default)

@@ -19,12 +19,41 @@ pub fn Entry.run_name(self) -> read Name {
 
 pub type Runs { by_name: Map<Text, Run> = Map() }
 
-pub fn Runs.new() -> Runs { Runs {} }
+pub fn Runs.new() -> Runs {
+  claim every entry: Entry { not result.holds(entry) }
 
-pub fn Runs.get(self, name: Name) -> read Run { @by_name.get(name) else fail Refusal.unknown_run }
+  Runs {}
+}
+
+pub fn Runs.get(self, name: Name) -> read Run {
+  claim succeeds == @by_name.has(name)
+  claim if succeeds { @by_name.get(name) == result }
+
+  @by_name.get(name) else fail Refusal.unknown_run
+}
+
+// Whether the entry's run has just what the entry says.
+pub spec fn Runs.holds(self, entry: Entry) -> Bool {
+  match entry {
+    :declare(name, declaration) =>
+      @by_name.get(name) is some(known) and known.declaration == declaration
+    :change(name, change) => @by_name.get(name) is some(known) and known.holds(change)
+  }
+}
+
+// Whether the entry declares a new run, or carries on from where its run has got to.
+pub spec fn Runs.awaits(self, entry: Entry) -> Bool {
+  match entry {
+    :declare(name, _) => not @by_name.has(name)
+    :change(name, change) => @by_name.get(name) is some(known) and known.awaits(change)
+  }
+}
 
 // Returns true if the entry can be added, and false if it has been already.
 pub fn Runs.is_new(self, entry: Entry) -> Bool {
+  claim succeeds == (@awaits(entry) or @holds(entry))
+  claim if succeeds { result == @awaits(entry) and result != @holds(entry) }
+
   match entry {
     :declare(name, declaration) => {
       known = @by_name.get(name) else return true
@@ -37,6 +66,26 @@ pub fn Runs.is_new(self, entry: Entry) -> Bool {
 
 // Adding an entry a second time changes nothing.
 pub fn Runs.add(edit self, entry: Entry) {
+  // The next entry is accepted, and so is any repeat. Neither a repeat nor a refusal changes
+  // anything.
+  claim succeeds == ((old self).awaits(entry) or (old self).holds(entry))
+  claim if fails or (old self).holds(entry) { identical(self, old self) }
+
+  // The runs hold all that has been accepted, and nothing else.
+  claim every other: Entry {
+    @holds(other) == ((old self).holds(other) or (succeeds and other == entry))
+  }
+
+  // Every other run is left alone.
+  claim every name: Text {
+    name == entry.run_name() or @by_name.get(name) == (old @by_name).get(name)
+  }
+
+  // No run is removed, and no report is ever lost or changed.
+  claim every name, before in old @by_name {
+    @by_name.get(name) is some(after) and before.ended.is_prefix_of(after.ended)
+  }
+
   match entry {
     :declare(name, declaration) => if @is_new(entry) { @by_name[name] = Run.new(declaration) }
     :change(name, change) => {
