@@ -53,4 +53,10 @@ pub fn add(edit runs: Runs, entry: Entry) -> Bool {
 }
 
 // Waits until all that has been added is durable, and returns false if the disk can't confirm it.
-pub fn sync() -> Bool { wal.wait_synced(wal.last_seq()) }
+pub fn sync() -> Bool {
+  claim if result {
+    any wal.last_seq() returned newest { wal.wait_synced(newest) returned true }
+  }
+
+  wal.wait_synced(wal.last_seq())
+}

@@ -28,6 +28,8 @@ type Server {
 
 // Serves until the task is canceled, and then gives clients a moment to take what they're owed.
 pub fn serve(listener: net.Conn, edit runs: Runs) {
+  claim never uses conns.Conns.send except [Server.run_round]
+
   var server = Server {}
   while not tasks.is_canceled() {
     patience = if server.has_work(runs) { 0s } else { forever }
@@ -43,6 +45,10 @@ pub fn serve(listener: net.Conn, edit runs: Runs) {
 // One sync covers the whole round. Every reply waits for it, since even a status or a refusal may
 // show an entry that another client has only just added.
 fn Server.run_round(edit self, edit runs: Runs) {
+  // Until all of the round's entries are on disk, a client can only be told that the disk is down.
+  claim before Conns<Int>.send(_, _, text) { journal.sync returned true or text == "ERR down\n" }
+  claim before journal.add(_, _) { journal.sync never called }
+
   @take_events()
   @work(edit runs)
   if @clients.any((_, client) => client.has_output_to_send()) and not journal.sync() {
