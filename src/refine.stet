@@ -8,6 +8,9 @@ pub data Observation { angle: Angle, line: Int }
 // The error is one standard deviation, judged by the scatter of the peaks about the fit.
 pub data Cell { edge: Edge, error: Angstroms }
 
+// A cell, before it's rounded.
+data Solution { edge: F64, error: F64 }
+
 // One peak's equation, y = x / edge.
 data Equation { x: F64, y: F64 }
 
@@ -23,16 +26,33 @@ fn equation(wavelength: Wavelength, observation: Observation) -> Equation {
 pub fn fit(wavelength: Wavelength, observations: [Observation]) -> Cell? {
   claim if result is not none { observations.size >= 3 }
 
+  // Three peaks are enough, and the cell is then their least-squares solution.
+  claim if observations.size >= 3 { is_rounded_from(result, solve(wavelength, observations)) }
+
   if observations.size < 3 { return none }
+  solution = solve(wavelength, observations)
+  Cell {
+    edge: try Edge.of(try Angstroms.from_float(solution.edge, :half_even)),
+    error: try Angstroms.from_float(solution.error, :half_even),
+  }
+}
+
+// A solution gives no cell only if it's outside 1 to 100 Å, or can't be written as decimals.
+spec fn is_rounded_from(cell: Cell?, solution: Solution) -> Bool {
+  edge = Angstroms.from_float(solution.edge, :half_even) else return cell is none
+  error = Angstroms.from_float(solution.error, :half_even) else return cell is none
+  match cell {
+    some(given) => given.edge == edge and given.error == error
+    none => edge < 1 or edge > 100
+  }
+}
+
+fn solve(wavelength: Wavelength, observations: [Observation]) -> Solution {
   equations = observations.map(observation => equation(wavelength, observation))
   xx = equations.sum(each => each.x * each.x)
   edge = xx / equations.sum(each => each.x * each.y)
   variance = equations.sum(each => (each.y - each.x / edge).powi(2)) / F64(equations.size - 1)
 
   // The error of 1 / edge is √(variance / xx).
-  error = edge * edge * (variance / xx).sqrt()
-  Cell {
-    edge: try Edge.of(try Angstroms.from_float(edge, :half_even)),
-    error: try Angstroms.from_float(error, :half_even),
-  }
+  Solution { edge, error: edge * edge * (variance / xx).sqrt() }
 }

@@ -25,6 +25,8 @@ pub type Report {
   }
   // There's a cell only if at least three peaks were assigned.
   claim @cell is none or @assignments.count(each => each is not none) >= 3
+  // The cell is the fit of this report's own assigned peaks.
+  claim @cell == refine.fit(@setup.wavelength, observations(@scan.peaks, @assignments))
   // Two peaks share a line only if it's reported as split.
   claim every line: Int {
     if has_two_peaks(@assignments, line) { @split_lines.has(line) }
@@ -42,14 +44,39 @@ spec fn has_two_peaks(assignments: [Assignment?], line: Int) -> Bool {
 
 fn line_of(assignment: Assignment?) -> Int? { (try assignment).reflection.line() }
 
+// The edge that's refined from a scan's peaks, when they're matched to the lines of `reference`.
+fn refined_edge(setup: Setup, reference: Edge, scan: Scan) -> Edge? {
+  match_and_fit(setup, reference, scan).cell?.edge
+}
+
+// The cell that a scan is judged by, when the run comes to it with the cell `expected`.
+pub spec fn reference_for(setup: Setup, expected: Edge, scan: Scan) -> Edge {
+  rematched(setup, expected, scan, max_rematches)
+}
+
+spec fn rematched(setup: Setup, from: Edge, scan: Scan, times: Int) -> Edge {
+  edge = refined_edge(setup, from, scan) else return from
+  if times <= 0 or edge == from or refined_edge(setup, edge, scan) is none { return from }
+  rematched(setup, edge, scan, times - 1)
+}
+
 // `expected` is the cell before this step. As the lattice expands, the high-angle lines are the
 // first to move out of its reach, so the peaks are matched again from the refined cell until it
 // settles. It usually does at once, and the limit is for a peak that keeps going in and out.
 pub fn analyze(setup: Setup, expected: Edge, scan: Scan) -> Report {
   claim result.setup == setup and result.scan == scan
+  claim result.reference == reference_for(setup, expected, scan)
+
+  // Matching again never costs a step its cell, and a step with no cell never moves the reference.
+  claim (result.cell is none) == (refined_edge(setup, expected, scan) is none)
+  claim if result.cell is none { result.reference == expected }
 
   var report = match_and_fit(setup, expected, scan)
-  for _ in 0..max_rematches {
+  for done in 0..max_rematches {
+    invariant report.cell?.edge == refined_edge(setup, report.reference, scan)
+    invariant rematched(setup, report.reference, scan, max_rematches - done)
+      == reference_for(setup, expected, scan)
+
     edge = report.cell?.edge else break
     if edge == report.reference { break }
     next = match_and_fit(setup, edge, scan)
@@ -61,7 +88,7 @@ pub fn analyze(setup: Setup, expected: Edge, scan: Scan) -> Report {
 }
 
 fn match_and_fit(setup: Setup, reference: Edge, scan: Scan) -> Report {
-  claim result.setup == setup and result.scan == scan
+  claim result.setup == setup and result.scan == scan and result.reference == reference
 
   assignments = matching.assign(setup, reference, scan.peaks)
   cell = refine.fit(setup.wavelength, observations(scan.peaks, assignments))
@@ -71,6 +98,14 @@ fn match_and_fit(setup: Setup, reference: Edge, scan: Scan) -> Report {
 fn observations(peaks: [Angle], assignments: [Assignment?]) -> List<Observation> {
   require peaks.size == assignments.size
   claim result.size == assignments.count(each => each is not none)
+
+  // Each assigned peak is there with its own line, after those that were assigned before it.
+  claim every i, each in assignments {
+    if each is some(assignment) {
+      result[assignments[..i].count(other => other is not none)]
+        == Observation { angle: peaks[i], line: assignment.reflection.line() }
+    }
+  }
 
   var found = List<Observation>()
   for i, each in assignments {

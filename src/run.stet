@@ -31,6 +31,17 @@ pub type Run {
 }
   // Every step was judged by the centering, wavelength and tolerance that were declared.
   claim every each in @ended { each.setup == @declaration.setup }
+  // Every step was matched starting from the last cell that the run had before it.
+  claim every i, each in @ended {
+    each.reference
+      == report.reference_for(each.setup, last_edge(@declaration, @ended[..i]), each.scan)
+  }
+  claim @latest_edge == last_edge(@declaration, @ended)
+
+spec fn last_edge(declaration: Declaration, reports: [Report]) -> Edge {
+  last = reports.last() else return declaration.cell
+  last.cell?.edge else last_edge(declaration, reports[..reports.size - 1])
+}
 
 pub fn Run.new(declaration: Declaration) -> Run {
   claim result.declaration == declaration and result.ended.is_empty() and result.open is none
