@@ -62,3 +62,22 @@ test "a peak gets the line that a search of every hkl gives it" (
     none => expect nearest > F64(tolerance) - 1e-5
   }
 }
+
+// The claims take these two functions on trust, so they're tried over the whole of their ranges.
+test "a peak is between the lines that Bragg's law puts on either side of it" (
+  wavelength: Wavelength,
+  cell: Edge,
+  angle: Angle,
+) {
+  floor = line_below(wavelength, cell, angle)
+  if predicted_angle(wavelength, cell, floor + 1) is some(above) { expect above >= angle }
+  if floor >= 1 {
+    below = predicted_angle(wavelength, cell, floor) else panic("a line below a peak is in range")
+    expect below <= angle
+
+    // λ = 2d sin θ, to within the rounding of 2θ.
+    spacing = F64(cell) / F64(floor).sqrt()
+    sine = (F64(below) / 2.0).to_radians().sin()
+    expect (sine - F64(wavelength) / (2.0 * spacing)).abs() <= 5e-8
+  }
+}

@@ -23,6 +23,12 @@ pub type Report {
       matching.is_sound(@setup, @reference, @scan.peaks[i], assignment)
     }
   }
+  // A peak that isn't a repeat gets the nearer of the lines beside it, if one is within the
+  // tolerance.
+  claim every i, each in @assignments {
+    @scan.peaks[..i].has(@scan.peaks[i])
+      or matching.is_nearest(@setup, @reference, @scan.peaks[i], each)
+  }
   // There's a cell only if at least three peaks were assigned.
   claim @cell is none or @assignments.count(each => each is not none) >= 3
   // The cell is the fit of this report's own assigned peaks.
