@@ -1,4 +1,5 @@
 // These tests run the real main on a simulated network, disk and clock.
+import runtime
 import server/scenarios {
   checkpoint, close, kill, power_loss, read_file_bytes, run_command, send_sigterm, set_disk_fault,
   start, wait, write_bytes, write_file,
@@ -121,6 +122,28 @@ test "a full disk refuses new entries, and still answers questions" {
     set_disk_fault(:ok)
     wait(5s)
     expect send("a", "STEP si 1 25\n") == "OK STEP si 1\n"
+  })
+}
+
+test "full memory refuses every new entry without saving it, and still answers the rest" {
+  with_server(() => {
+    _ = send("a", "{declare_silicon}{step(1, 25, [])}STEP si 2 50\nPEAK si 2 1 28.44\n")
+    _ = send("a", "RUN w I 3.165 1.54 0.1\n")
+    runtime.simulate_memory_shortage(true)
+    news = "RUN bto P 4 1.54 0.4\nSTEP w 1 25\nPEAK si 2 2 47.3\nEND si 2 1\n"
+    expect send("a", news) == "ERR full\n".repeat(4)
+    expect send("a", "PEAK si 2 1 28.44\nWATCH si 1\n")
+      == "OK PEAK si 2 1\nOK WATCH si 1\nREPORT si 1 25.00 5.431000\nNOCELL 0\nDONE si 1\n"
+
+    runtime.simulate_memory_shortage(false)
+    if each(false, true) {
+      kill()
+      start([])
+    }
+
+    expect send("b", "STATUS bto\nSTATUS w\nSTATUS si\n")
+      == "ERR unknown-run\nOK STATUS w next STEP 1\nOK STATUS si next PEAK 2 2\n"
+    expect send("b", "PEAK si 2 2 47.3\n") == "OK PEAK si 2 2\n"
   })
 }
 
