@@ -289,6 +289,118 @@ test "a step is logged when it ends, and not again for a repeat or a restart" {
   })
 }
 
+// ## Several runs and watchers
+
+type Sample = first | second
+type Watcher = ann | bo
+type Pattern = empty | cubic | expanded | split
+type EarlyStep = Int where 1 <= it <= 3
+
+type Action =
+  | measure(Sample, Pattern)
+  | send_again(Sample, EarlyStep)
+  | watch(Watcher, Sample, EarlyStep)
+  | hang_up(Watcher)
+  | cut_power
+
+type Actions = List<Action> where it.size <= 16
+
+table angles_of(pattern: Pattern) -> List<Str> {
+  :empty    => []
+  :cubic    => ["28.44", "47.30", "56.12"]
+  :expanded => ["28.405", "35", "47.238", "56.044"]
+  :split    => ["28.44", "47.25", "47.33"]
+}
+
+// The acquisition software declares its runs each time that it connects.
+fn connect_everyone() {
+  for sample in Sample.all {
+    expect send("acquisition", "RUN {sample.name} F 5.431 1.540598 0.1\n")
+      == "OK RUN {sample.name}\n"
+  }
+
+  for watcher in Watcher.all { expect send(watcher.name, "") == "" }
+}
+
+// A step as it was first sent and answered.
+data Exchange { requests: Text, replies: Text }
+
+fn measure(sample: Sample, number: Int, pattern: Pattern) -> Exchange {
+  angles = angles_of(pattern)
+  requests = step(number, 25 * number, angles, name: sample.name)
+  replies = send("acquisition", requests)
+  lines = reports_in(replies)
+  expect lines[0].starts_with("REPORT {sample.name} {number} {25 * number}.00 ")
+  for i, angle in angles { expect lines[i + 1].contains("ASSIGNED {i + 1} {angle}") }
+  expect lines.last() == "DONE {sample.name} {number}"
+  Exchange { requests, replies }
+}
+
+test "whatever happens in between, each watcher gets just the steps that it asked for" (
+  actions: Actions,
+) {
+  with_server(() => {
+    var steps = List.filled(2, List<Exchange>()), next_steps = Map<Watcher, (Sample, Int)>()
+    connect_everyone()
+    for action in actions {
+      var news = Map<Watcher, Text>()
+      match action {
+        :measure(sample, pattern) => {
+          edit so_far = steps[Int(sample)]
+          so_far.push(measure(sample, so_far.size + 1, pattern))
+        }
+        :send_again(sample, number) => if steps[Int(sample)].get(number - 1) is some(earlier) {
+          expect send("acquisition", earlier.requests) == earlier.replies
+        }
+        :watch(watcher, sample, from) => {
+          replies = send(watcher.name, "WATCH {sample.name} {from}\n")
+          news[watcher] = replies.strip_prefix("OK WATCH {sample.name} {from}\n")
+            else panic("it wasn't confirmed")
+          next_steps[watcher] = (sample, from)
+        }
+        :hang_up(watcher) => {
+          close(watcher.name)
+          _ = next_steps.swap_remove(watcher)
+        }
+        :cut_power => {
+          power_loss()
+          for name in ["acquisition", "ann", "bo"] { close(name) }
+          next_steps.clear()
+          start([])
+          connect_everyone()
+        }
+      }
+
+      for watcher in Watcher.all {
+        var owed = List<Text>()
+        if edit next_steps.get(watcher) is some(place) {
+          while steps[Int(place.0)].get(place.1 - 1) is some(ended) {
+            owed.append(reports_in(ended.replies))
+            place.1 += 1
+          }
+        }
+
+        heard = "{news.get(watcher) else ""}{send(watcher.name, "")}"
+        expect heard == owed.map(line => "{line}\n").join("")
+      }
+    }
+  })
+}
+
+test "clients that send the same steps at once get the same replies, and a watcher gets each once" {
+  with_server(() => {
+    _ = send("setup", declare_silicon)
+    _ = send("watcher", "WATCH si 1\n")
+    replies = simulate(only: [], () => tasks.map_index(3, i => {
+      [1, 2].map(number => send("{i}", cubic_step(number))).join("")
+    }))
+
+    expect replies.all(each => each == replies[0] and not each.contains("ERR"))
+    expect replies[0].ends_with("DONE si 2\n")
+    expect reports_in(send("watcher", "")) == reports_in(replies[0])
+  })
+}
+
 // ## A journal that an earlier build saved
 // A restart works the reports out again, so these fail if the journal's form or the analysis
 // changes. That would alter runs that users already have, so don't make golden/ afresh to get them
