@@ -106,6 +106,9 @@ fn Session.answer_line(edit self, edit runs: Runs, line: [u8]) {
 }
 
 fn Session.answer(edit self, edit runs: Runs, request: Request) -> Text {
+  // An entry is confirmed only if the runs hold it.
+  claim if succeeds and request is :add(entry) { runs.holds(entry) }
+
   match request {
     :add(entry) => {
       is_new = journal.add(edit runs, entry)
