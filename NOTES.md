@@ -6,6 +6,7 @@
 - **Is only the first split step a transition?** Every step with a split line is flagged, so a client that joins late still hears of it. The first flag is the onset.
 - **Do the peaks of a split line count toward the cell?** They do, so the cell is then an average, and its error grows.
 - **Who may connect?** The spec has no sign-in, so anyone who can reach the port may add to any run and watch it.
+- **Should a place be kept for the acquisition?** None is. If watchers take all 500 connections, acquisition software that connects or reconnects has to wait, which goes against rule 7.
 
 ## Rules that must always hold
 1. Each peak is assigned to at most one reflection. The centering that I declared allows it, and its predicted position is within my tolerance of the peak.
@@ -24,8 +25,9 @@
 - The fit weighs every peak's 2θ equally, and refines no zero offset or sample displacement.
 - A fit outside 1 to 100 Å is reported as `NOCELL`. After a step with no cell, the next is matched from the last cell that there was.
 - The temperature may hold or fall, and a step may have no peaks.
-- The journal holds what was sent, and a restart works the reports out again. So a change to the analysis would also change past reports.
+- The journal holds what was sent, and a restart works the reports out again. So to keep rule 5, a new way of analyzing may only apply to new steps, and the journal would have to say where it begins.
 - A run is never removed. To start afresh, use a new data folder. Two million peaks take about 110 MB of memory and 80 MB of disk, and a restart with them takes a few seconds.
+- Memory counts as full at 70% of its limit, which is `STET_MEMORY`, or else the container's or the machine's. Even an `END` is then refused, but repeats, `STATUS` and `WATCH` are still answered.
 - A step is logged when it ends, before it's synced, so a power failure can lose a step that was logged but never confirmed.
 - A connection watches one run at a time, and a second `WATCH` replaces the first.
 - A client that shuts its side down is sent its replies and the watched reports so far, and is then closed. A last line with no newline is ignored, and so are blank lines.

@@ -63,22 +63,38 @@ An `OK` means that the request is on disk. Anything may be sent again, and gets 
 
 ## What's proved
 Of every report that the server makes (src/report.stet):
-- Each peak has at most one reflection. Its h, k and l are allowed by the declared centering, and its predicted position is within the tolerance. The prediction itself, by Bragg's law, is only tested.
-- A line is reported as split exactly when two or more peaks are assigned to it, and a position that's sent twice isn't assigned twice.
-- There's a cell only if at least three peaks are assigned.
-- A transition is flagged exactly when a line is split.
+- Each peak has at most one reflection. Its h, k and l are allowed by the declared centering, and its predicted position is within the tolerance.
+- If either of the allowed lines beside a peak is within the tolerance, the peak gets the nearer, unless its position is a repeat. A repeat is never assigned.
+- A line is reported as split exactly when two or more peaks are assigned to it, and a transition is flagged exactly when a line is split.
+- There's a cell only if at least three peaks are assigned, and it's the fit of just those peaks. With three or more, there's none only if the fit's edge is outside 1 to 100 Å, or its edge or error is too large to write or isn't a number.
 
-Of each change to a run in memory (src/run.stet):
-- A step that has ended never changes, and a refused change changes nothing.
-- An accepted peak is in the place that its sender numbered, and sending it again changes nothing.
-- A step ends with just as many peaks as its sender counted.
+Of the runs in memory (src/run.stet, src/runs.stet):
+- A new run, or a run's next step, peak or end, is accepted. So is a repeat, and everything else is refused. Neither a repeat nor a refusal changes anything.
+- The runs hold all that was accepted, and nothing else. A step ends with the very temperature and peaks that were accepted for it, and as many as its sender counted.
+- An entry leaves the other runs alone, and never changes a step that has ended.
+- Each step's `reference` is what comes of starting from the run's last cell, or else the declared one, and matching again from the refined cell. A step with no cell is judged by that last cell itself.
+
+Of saving (src/journal.stet, src/server.stet):
+- An entry is added to a run only once the journal has taken it. One that's refused or repeated changes neither.
+- No reply or report is sent until the journal has confirmed that all its entries are on disk, apart from `ERR down`.
+
+The proofs stop at these places:
+- **Floating point.** Bragg's law, which predicts a position and says which lines are beside a peak, is only tested. So are the least-squares sums.
+- **Text.** The proofs begin after a request has been read, and end before a reply is worded.
+- **Restarts.** A record that can't be replayed is never passed off as replayed, but that a restart ends up with the same runs is only tested. Keeping what was synced is up to `server/wal` and the disk.
+- **Panics.** The proofs cover calls that return. That the analysis always does is only tested. A panic would stop the server.
 
 ## What's only tested
-- That a peak in reach of a line does get the nearest one, and that the cell and its error are right. Both are compared with plain searches.
-- Reading requests, and the wording of replies, reports and the log.
-- That what was confirmed or reported survives a crash, a power failure or a failing disk, in simulation.
-- Resuming after a connection is cut at any byte, and that watchers get each step once without holding anyone up.
-- The built program, through a noisy 200-step run, the largest steps, 499 watchers and a kill (test/run.py, which needs Python).
+- Bragg's law, the choice of line, and the cell and its error, which are compared with plain searches.
+- Reading requests, and the wording of replies and the log. On drawn steps, a report's text is read back, checked against the rules, and compared with the report.
+- That what was confirmed or reported survives a crash, a power failure or a failing disk, in simulation, and that a damaged journal is refused.
+- That a journal from an earlier build still gives the same reports, on the nine small runs in src/golden/. A change to the analysis that none of those notices could still alter other past reports.
+- Resuming after a connection is cut at any byte, and clients that send at the same time.
+- That watchers get each step once and in order, compared with a model, and that one that stops reading holds nobody up.
+- That a full disk or full memory refuses new entries and loses nothing.
+- The built program, through a noisy 200-step run, the largest steps, 499 watchers and a kill (test/run.py), and with its memory full (test/memory.py). Both need Python.
+
+The ranges of names and numbers are checked at run time, as a request or a journal's record is read.
 
 ## Where things are
 In src/, **lattice**, **matching**, **refine** and **report** analyze a step. **run** and **runs** hold the state, and **journal** saves it. **protocol** and **session** handle one client's lines, and **server** is the event loop.
