@@ -268,6 +268,16 @@ test "a watcher that stops reading holds nobody up, and misses nothing" {
   })
 }
 
+test "the acquisition can reconnect while 500 clients are watching" {
+  with_server(() => {
+    _ = send("a", declare_silicon)
+    close("a")
+    replies = tasks.map_index(500, i => send("watcher {i}", "WATCH si 1\n"))
+    expect replies.all(reply => reply == "OK WATCH si 1\n")
+    expect send("a", "STEP si 1 25\n") == "OK STEP si 1\n"
+  })
+}
+
 test "a step is logged when it ends, and not again for a repeat or a restart" {
   with_server(() => {
     since = checkpoint()
