@@ -124,3 +124,63 @@ test "a client may instead send the whole run again, and hang up without reading
   ]
   expect play(script, _ => []) == "{whole_run}\n"
 }
+
+// ## A crowd of watchers
+
+// The ways in which a watcher can keep its connection.
+type Habit = reads | stops_reading | shuts_down_unread | waits_for_the_run
+
+fn watcher(number: Int, habit: Habit) -> test_peers.Client {
+  var steps: List<Step> = [Step { after_ms: 1000, action: :dial(7000) }]
+  if habit is :stops_reading | :shuts_down_unread {
+    steps.push(Step { action: :limit_reads(0, 1000) })
+  }
+
+  steps.push(
+    test_peers.send(0, "WATCH {if habit is :waits_for_the_run { "next" } else { "bto" }} 1\n")
+  )
+  if habit is :shuts_down_unread { steps.push(Step { action: :shutdown }) }
+  test_peers.Client { name: "watcher {number}", steps }
+}
+
+// Its reports come to a little more than a simulated socket holds.
+fn long_run() -> Text {
+  var text = requests[0]
+  for step in 1..=3 {
+    text.add("STEP bto {step} 25\n")
+    for peak in 1..=1000 { text.add("PEAK bto {step} {peak} 1\n") }
+    text.add("END bto {step} 1000\n")
+  }
+
+  text
+}
+
+test "however many watchers come, and whatever they do, the acquisition is let in" {
+  set_time_limit(120s)
+  habit = each(Habit.all)
+  var clients = List.filled_by(limits.max_connections + 10, number => watcher(number, habit))
+  clients.push(test_peers.Client {
+    name: "acquisition",
+    steps: [
+      dial,
+      test_peers.send(0, long_run()),
+      Step { after_ms: 500, action: :close },
+      Step { after_ms: 5000, action: :dial(7000) },
+      test_peers.send(0, "STEP bto 4 25\n"),
+    ],
+  })
+
+  var last_reply = ""
+  _ = with_peers(
+    6s,
+    [],
+    clients,
+    (event, received) => {
+      if event.peer != "acquisition" { received.clear() }
+      while test_peers.read_line(edit received) is some(line) { last_reply = line.utf8_lossy() }
+      []
+    },
+    () => run_server() catch e { panic("the server didn't start: {e}") },
+  )
+  expect last_reply == "OK STEP bto 4"
+}
