@@ -6,7 +6,6 @@
 - **Is only the first split step a transition?** Every step with a split line is flagged, so a client that joins late still hears of it. The first flag is the onset.
 - **Do the peaks of a split line count toward the cell?** They do, so the cell is then an average, and its error grows.
 - **Who may connect?** The spec has no sign-in, so anyone who can reach the port may add to any run and watch it.
-- **Should a place be kept for the acquisition?** None is. If watchers take all 500 connections, acquisition software that connects or reconnects has to wait, which goes against rule 7.
 
 ## Rules that must always hold
 1. Each peak is assigned to at most one reflection. The centering that I declared allows it, and its predicted position is within my tolerance of the peak.
@@ -31,5 +30,5 @@
 - A step is logged when it ends, before it's synced, so a power failure can lose a step that was logged but never confirmed.
 - A connection watches one run at a time, and a second `WATCH` replaces the first.
 - A client that shuts its side down is sent its replies and the watched reports so far, and is then closed. A last line with no newline is ignored, and so are blank lines.
-- 500 clients can be connected, and more wait their turn. An idle one is kept, but one that takes none of its output for a minute is dropped.
+- 600 clients can be connected, and more wait their turn. Only 500 of them can be watchers, and a connection counts as one from its first `WATCH`, even of a run that isn't declared yet. An idle one is kept, but one that takes none of its output for a minute is dropped.
 - The exit code is 2 for a bad option, 3 if another server has the journal, 4 if it's damaged, and 1 for any other failure.

@@ -59,6 +59,7 @@ An `OK` means that the request is on disk. Anything may be sent again, and gets 
 | `conflict` | It disagrees with what the run already has |
 | `full` | The disk or the memory is full, and nothing was saved |
 | `down` | The disk failed. What wasn't confirmed may or may not be saved, so reconnect and resume |
+| `busy` | 500 clients are watching already. The connection is closed, so watch on one that isn't sending peaks |
 | `syntax`, `too-long` | The line isn't a request, or is over 512 bytes. The connection is closed |
 
 ## What's proved
@@ -90,9 +91,9 @@ The proofs stop at these places:
 - That what was confirmed or reported survives a crash, a power failure or a failing disk, in simulation, and that a damaged journal is refused.
 - That a journal from an earlier build still gives the same reports, on the nine small runs in src/golden/. A change to the analysis that none of those notices could still alter other past reports.
 - Resuming after a connection is cut at any byte, and clients that send at the same time.
-- That watchers get each step once and in order, compared with a model, and that one that stops reading holds nobody up.
+- That watchers get each step once and in order, compared with a model, and that one that stops reading holds nobody up. That a crowd of them can't keep the acquisition from connecting.
 - That a full disk or full memory refuses new entries and loses nothing.
-- The built program, through a noisy 200-step run, the largest steps, 499 watchers and a kill (test/run.py), and with its memory full (test/memory.py). Both need Python.
+- The built program, through a noisy 200-step run, the largest steps, 500 watchers and a kill (test/run.py), and with its memory full (test/memory.py). Both need Python.
 
 The ranges of names and numbers are checked at run time, as a request or a journal's record is read.
 

@@ -278,6 +278,20 @@ test "the acquisition can reconnect while 500 clients are watching" {
   })
 }
 
+test "a watcher too many is turned away, until another leaves" {
+  with_server(() => {
+    _ = send("a", declare_silicon)
+    _ = tasks.map_index(500, i => send("watcher {i}", "WATCH si 1\n"))
+    reply = write_bytes("extra", "WATCH si 1\n", 1s)
+    expect reply.bytes() == "ERR busy\n" and reply.is_closed()
+    expect send("watcher 0", "WATCH si 2\n") == "OK WATCH si 2\n"
+
+    close("watcher 0")
+    wait(1s)
+    expect send("next", "WATCH si 1\n") == "OK WATCH si 1\n"
+  })
+}
+
 test "a step is logged when it ends, and not again for a repeat or a restart" {
   with_server(() => {
     since = checkpoint()

@@ -6,9 +6,11 @@ import ./journal
 import ./runs { Runs }
 import ./session { Session }
 
+const max_watchers = 500
+
 const limits = conns.Limits {
   max_unsent_bytes: 256 << 10,
-  max_connections: 500,
+  max_connections: max_watchers + 100,  // Watchers can't take the acquisition's place.
   idle_timeout: forever,  // A step can take hours. TCP keepalive drops a client that has died.
   write_timeout: 60s,
 }
@@ -23,6 +25,7 @@ fn Client.has_output_to_send(self) -> Bool { not @is_backed_up and @session.outp
 type Server {
   sockets: Conns<Int> = Conns<Int>.new(limits),
   clients: Map<Int, Client> = Map(),
+  watchers: Set<Int> = Set(),  // These count until their sockets have closed, which can take long.
   next_id: Int = 0,
 }
 
@@ -77,14 +80,19 @@ fn Server.take_events(edit self) {
       :data(id, bytes) => if edit @clients.get(id) is some(client) { client.session.receive(bytes) }
       :read_closed(id) => if edit @clients.get(id) is some(client) { client.session.end_input() }
       :writable(id) => if edit @clients.get(id) is some(client) { client.is_backed_up = false }
-      :closed(id, _) => _ = @clients.swap_remove(id)
+      :closed(id, _) => {
+        _ = @clients.swap_remove(id)
+        @watchers.swap_remove(id)
+      }
     }
   }
 }
 
 fn Server.work(edit self, edit runs: Runs) {
-  for _, edit client in @clients {
-    if not client.is_backed_up { client.session.work(edit runs) }
+  for id, edit client in @clients {
+    if client.is_backed_up { continue }
+    client.session.work(edit runs, may_watch: @watchers.has(id) or @watchers.size < max_watchers)
+    if client.session.is_watcher { @watchers.add(id) }
   }
 }
 

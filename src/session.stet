@@ -25,6 +25,7 @@ pub type Session {
   has_input_ended: Bool = false,
   is_dismissed: Bool = false,
   watch: Watch? = none,
+  pub readonly is_watcher: Bool = false,  // It has asked to watch, if only a run that's to come.
   pub readonly output: Text = "",
 }
 
@@ -57,8 +58,9 @@ pub fn Session.is_over(self, runs: Runs) -> Bool {
   @is_dismissed or (@has_input_ended and not @has_work(runs))
 }
 
-// Catches up with the watched run and answers requests, until there's a batch of output.
-pub fn Session.work(edit self, edit runs: Runs) {
+// Catches up with the watched run and answers requests, until there's a batch of output. Unless
+// `may_watch`, a request to watch ends the session.
+pub fn Session.work(edit self, edit runs: Runs, may_watch: Bool) {
   input = replace(edit @input, [])
   var rest = input[..]
   while @output.size < output_batch_size {
@@ -71,7 +73,7 @@ pub fn Session.work(edit self, edit runs: Runs) {
     (line, after) = rest.cut('\n')
     if line.size > max_line_size { return @dismiss("too-long") }
     rest = after else break
-    @answer_line(edit runs, line)
+    @answer_line(edit runs, line, may_watch)
     if @is_dismissed { return }
   }
 
@@ -85,7 +87,7 @@ fn Session.dismiss(edit self, reason: Str) {
   @is_dismissed = true
 }
 
-fn Session.answer_line(edit self, edit runs: Runs, line: [u8]) {
+fn Session.answer_line(edit self, edit runs: Runs, line: [u8], may_watch: Bool) {
   if line.trim().is_empty() { return }
   request = protocol.parse(line) catch e {
     return match e {
@@ -93,6 +95,11 @@ fn Session.answer_line(edit self, edit runs: Runs, line: [u8]) {
       :not_a_request => @dismiss("syntax")
       :invalid(field) => @output.add("ERR invalid {field}\n")
     }
+  }
+
+  if request is :watch(_, _) {
+    if not may_watch { return @dismiss("busy") }
+    @is_watcher = true
   }
 
   reply = @answer(edit runs, request) catch e {

@@ -124,7 +124,7 @@ def largest_steps(count):
 
 
 def many_watchers():
-    watchers = [connect() for _ in range(499)]
+    watchers = [connect() for _ in range(500)]
     talk("RUN busy F 4.2 1.54 0.1\n")
     for watcher in watchers:
         watcher.sendall(b"WATCH busy 1\n")
