@@ -1,0 +1,83 @@
+#!/usr/bin/env python3
+"""Has 500 watchers ask the built server for the largest reports and read none of them, and checks
+that the acquisition is neither kept waiting nor refused for lack of memory."""
+import math
+import os
+import socket
+import subprocess
+import time
+
+PORT = int(os.environ["PORT"])
+COMMAND = [os.environ["PROGRAM"], "--listen", f"127.0.0.1:{PORT}", "--data", "journal"]
+STEPS = 20
+
+# Every one of 500 lines is split, which makes a report as long and as slow to word as any.
+LINES = [line for line in range(1, 800) if line % 8 in (1, 2, 3, 5, 6)]
+ANGLES = [
+    2 * math.degrees(math.asin(1.54 * math.sqrt(line) / (2 * 30))) + offset
+    for line in LINES
+    for offset in (-0.004, 0.004)
+]
+
+
+def connect():
+    client = socket.socket()
+    client.settimeout(60)
+
+    # The system would otherwise hold megabytes for a watcher, before the server had to hold any.
+    client.setsockopt(socket.SOL_SOCKET, socket.SO_RCVBUF, 4096)
+    client.setsockopt(socket.IPPROTO_TCP, socket.TCP_MAXSEG, 1000)
+    client.connect(("127.0.0.1", PORT))
+    return client
+
+
+def ask(requests, count=1):
+    acquisition.sendall(requests.encode())
+    return [replies.readline() for _ in range(count)]
+
+
+def measure(step):
+    """Sends a step, and returns its report."""
+    assert ask(f"STEP big {step} 25\n") == [f"OK STEP big {step}\n"]
+    ask("".join(f"PEAK big {step} {i} {angle}\n" for i, angle in enumerate(ANGLES, 1)), len(ANGLES))
+    assert ask(f"END big {step} {len(ANGLES)}\n") == [f"OK END big {step}\n"]
+    report = ask("", len(ANGLES) + len(LINES) + 4)
+    assert report[-1] == f"DONE big {step}\n"
+    return "".join(report)
+
+
+def longest_wait(seconds):
+    """Asks for the status again and again, which doesn't depend on how fast the disk is."""
+    waits = []
+    end = time.monotonic() + seconds
+    while (began := time.monotonic()) < end:
+        assert ask("STATUS big\n") == [f"OK STATUS big next STEP {STEPS + 1}\n"]
+        waits.append(time.monotonic() - began)
+    return max(waits)
+
+
+server = subprocess.Popen(
+    COMMAND, stdout=subprocess.PIPE, stderr=subprocess.DEVNULL,
+    env={**os.environ, "STET_MEMORY": "16M"},
+)
+try:
+    assert server.stdout.readline().startswith(b"listening on")
+    acquisition = connect()
+    replies = acquisition.makefile()
+    assert ask("RUN big P 30 1.54 0.02\n") == ["OK RUN big\n"]
+    reports = [measure(step) for step in range(1, STEPS + 1)]
+
+    watchers = [connect() for _ in range(500)]
+    for watcher in watchers:
+        watcher.sendall(b"WATCH big 1\n")
+
+    wait = longest_wait(8)
+    print(f"the longest wait: {wait:.3f} s")
+    reports.append(measure(STEPS + 1))
+    assert wait < 1
+
+    # The others don't hold up a watcher that starts to read.
+    expected = "OK WATCH big 1\n" + "".join(reports)
+    assert watchers[-1].makefile().read(len(expected)) == expected
+finally:
+    server.kill()
