@@ -3,6 +3,8 @@ import fake_net
 import system { FakeDisk }
 import test_peers { Step, with_peers }
 import server/wal
+import ./protocol
+import ./run
 
 with fake_net, Fs, Disk, FileInfo, FileControl = FakeDisk.new()
 
@@ -183,4 +185,61 @@ test "however many watchers come, and whatever they do, the acquisition is let i
     () => run_server() catch e { panic("the server didn't start: {e}") },
   )
   expect last_reply == "OK STEP bto 4"
+}
+
+type Crowd = Int where 1 <= it <= max_watchers
+type LineCount = Int where 1 <= it <= 1000
+
+// A step whose peaks are dealt out to some lines, so that they may be apart, in pairs or in a heap.
+data Shape { peaks: run.PeakCount, lines: LineCount }
+type Shapes = List<Shape> where it.size <= 3
+
+fn runs_with(shapes: Shapes) -> Runs {
+  var lines: List<Text> = ["RUN big P 60 1.54 0.02"]
+  for i, shape in shapes {
+    lines.push("STEP big {i + 1} 25")
+    for peak in 0..shape.peaks {
+      sine = 1.54 * F64(4 * (peak % shape.lines) + 1).sqrt() / (2.0 * 60.0)
+      angle = 2.0 * sine.asin().to_degrees() + F64(peak / shape.lines) * 1e-5
+      lines.push("PEAK big {i + 1} {peak + 1} {angle}")
+    }
+
+    lines.push("END big {i + 1} {shape.peaks}")
+  }
+
+  var runs = Runs.new()
+  for line in lines {
+    :add(entry) = protocol.parse(line) else panic("it's an entry")
+    runs.add(entry)
+  }
+
+  runs
+}
+
+// The acquisition waits while this text is worded, and its runs share the memory that holds it.
+test "watchers are owed little at a time however many they are, and one that reads gets it all" (
+  crowd: Crowd,
+  shapes: Shapes,
+) {
+  var runs = runs_with(shapes), server = Server {}
+  for id in 0..crowd {
+    var client = Client {}
+    client.session.receive("WATCH big 1\n")
+    server.clients[id] = client
+  }
+
+  var heard = ""
+  loop {
+    server.work(edit runs)
+    expect server.clients.map((_, client) => client.session.output.size).sum() <= 4 << 20
+
+    edit reader = server.clients.get(crowd - 1) else panic("it has been added")
+    if reader.session.output == "" { break }
+    heard.add(reader.session.output)
+    reader.session.mark_sent()
+  }
+
+  var expected = "OK WATCH big 1\n"
+  for i, ended in runs.get("big").ended { expected.add(protocol.report_lines("big", i + 1, ended)) }
+  expect heard == expected
 }
