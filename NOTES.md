@@ -28,7 +28,8 @@
 - A run is never removed. To start afresh, use a new data folder. Two million peaks take about 110 MB of memory and 80 MB of disk, and a restart with them takes a few seconds.
 - Memory counts as full at 70% of its limit, which is `STET_MEMORY`, or else the container's or the machine's. Even an `END` is then refused, but repeats, `STATUS` and `WATCH` are still answered.
 - A step is logged when it ends, before it's synced, so a power failure can lose a step that was logged but never confirmed.
-- A connection watches one run at a time, and a second `WATCH` replaces the first.
+- A connection watches one run at a time, and a second `WATCH` replaces the first. Its requests wait until it has caught up with that run.
+- Watchers take turns, so each gets a report more slowly when there are many, and one that's cut off may have only part of a report. All 500 take about 5 MB of memory.
 - A client that shuts its side down is sent its replies and the watched reports so far, and is then closed. A last line with no newline is ignored, and so are blank lines.
 - 600 clients can be connected, and more wait their turn. Only 500 of them can be watchers, and a connection counts as one from its first `WATCH`, even of a run that isn't declared yet. An idle one is kept, but one that takes none of its output for a minute is dropped.
 - The exit code is 2 for a bad option, 3 if another server has the journal, 4 if it's damaged, and 1 for any other failure.

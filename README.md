@@ -91,9 +91,9 @@ The proofs stop at these places:
 - That what was confirmed or reported survives a crash, a power failure or a failing disk, in simulation, and that a damaged journal is refused.
 - That a journal from an earlier build still gives the same reports, on the nine small runs in src/golden/. A change to the analysis that none of those notices could still alter other past reports.
 - Resuming after a connection is cut at any byte, and clients that send at the same time.
-- That watchers get each step once and in order, compared with a model, and that one that stops reading holds nobody up. That a crowd of them can't keep the acquisition from connecting.
+- That watchers get each step once and in order, compared with a model, and that one that stops reading holds nobody up. That a crowd of them can't keep the acquisition from connecting, and is owed little text at a time.
 - That a full disk or full memory refuses new entries and loses nothing.
-- The built program, through a noisy 200-step run, the largest steps, 500 watchers and a kill (test/run.py), and with its memory full (test/memory.py). Both need Python.
+- The built program, through a noisy 200-step run, the largest steps, 500 watchers and a kill (test/run.py), with its memory full (test/memory.py), and beside 500 watchers that ask for the largest reports and don't read (test/watchers.py). These need Python.
 
 The ranges of names and numbers are checked at run time, as a request or a journal's record is read.
 

@@ -92,22 +92,47 @@ pub fn status(name: Name, run: Run) -> Text {
 }
 
 pub fn report_lines(name: Name, step: Int, report: Report) -> Text {
-  var text = "REPORT {name} {step} {report.scan.temperature} {report.reference}\n"
-  for i, angle in report.scan.peaks {
-    text.add(match report.assignments[i] {
-      some(found) => "ASSIGNED {i + 1} {angle} {indices(found.reflection)} {found.predicted}\n"
-      none => "UNASSIGNED {i + 1} {angle}\n"
-    })
-  }
+  List.filled_by(line_count(report), at => report_line(name, step, report, at)).join("")
+}
 
-  text.add(match report.cell {
+// A report has a heading, its peaks, its cell, its split lines, perhaps a transition, and an end.
+pub fn line_count(report: Report) -> Int {
+  report.scan.peaks.size + report.split_lines.size + if report.is_transition() { 4 } else { 3 }
+}
+
+// One line of a report, counted from 0, so that a long one can be sent a little at a time.
+pub fn report_line(name: Name, step: Int, report: Report, at: Int) -> Text {
+  require 0 <= at < line_count(report)
+
+  cell_at = report.scan.peaks.size + 1
+  if at == 0 {
+    "REPORT {name} {step} {report.scan.temperature} {report.reference}\n"
+  } else if at < cell_at {
+    peak_line(report, at)
+  } else if at == cell_at {
+    cell_line(report)
+  } else if report.split_lines.get(at - cell_at - 1) is some(line) {
+    "SPLIT {describe_split(report, line)}\n"
+  } else if at < line_count(report) - 1 {
+    "TRANSITION {report.scan.temperature}\n"
+  } else {
+    "DONE {name} {step}\n"
+  }
+}
+
+fn peak_line(report: Report, number: Int) -> Text {
+  angle = report.scan.peaks[number - 1]
+  match report.assignments[number - 1] {
+    some(found) => "ASSIGNED {number} {angle} {indices(found.reflection)} {found.predicted}\n"
+    none => "UNASSIGNED {number} {angle}\n"
+  }
+}
+
+fn cell_line(report: Report) -> Text {
+  match report.cell {
     some(cell) => "CELL {cell.edge} {cell.error} {report.assigned_count()}\n"
     none => "NOCELL {report.assigned_count()}\n"
-  })
-
-  for line in report.split_lines { text.add("SPLIT {describe_split(report, line)}\n") }
-  if report.is_transition() { text.add("TRANSITION {report.scan.temperature}\n") }
-  text + "DONE {name} {step}\n"
+  }
 }
 
 // The line's indices, and then the numbers of its peaks.

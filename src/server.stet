@@ -4,9 +4,13 @@ import net
 import tasks
 import ./journal
 import ./runs { Runs }
-import ./session { Session }
+import ./session { Allowance, Session }
 
 const max_watchers = 500
+
+// Watchers divide this many bytes of reports among them in each round. So however many there are,
+// they neither keep the acquisition waiting nor take much of the memory that its runs need.
+const watched_per_round = 256 << 10
 
 const limits = conns.Limits {
   max_unsent_bytes: 256 << 10,
@@ -91,8 +95,15 @@ fn Server.take_events(edit self) {
 fn Server.work(edit self, edit runs: Runs) {
   for id, edit client in @clients {
     if client.is_backed_up { continue }
-    client.session.work(edit runs, may_watch: @watchers.has(id) or @watchers.size < max_watchers)
-    if client.session.is_watcher { @watchers.add(id) }
+    allowance = Allowance {
+      may_watch: @watchers.has(id) or @watchers.size < max_watchers,
+      output_size: watched_per_round / (@watchers.size + 1),
+    }
+
+    client.session.work(edit runs, allowance)
+
+    // With no room of its own, a watcher's socket only takes a share once the last has gone out.
+    if client.session.is_watcher and @watchers.add(id) { @sockets.set_max_unsent(id, 0) }
   }
 }
 

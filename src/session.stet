@@ -13,11 +13,29 @@ const max_line_size = 512
 const output_batch_size = 64 << 10
 
 // A watcher only has a place in the run, so it can fall any way behind without a queue growing.
-data Watch { name: Name, next_step: StepNumber }
+data Watch { name: Name, next_step: StepNumber, lines_done: Size = 0 }
 
 fn Watch.next_report(self, runs: Runs) -> read Report? {
   run = runs.get(@name) catch _ { panic("a run is never removed") }
   run.ended.get(@next_step - 1)
+}
+
+// Moves on by one line of `report`, which is its next, and returns that line.
+fn Watch.take_line(edit self, report: Report) -> Text {
+  line = protocol.report_line(@name, @next_step, report, @lines_done)
+  @lines_done += 1
+  if @lines_done == protocol.line_count(report) {
+    @next_step += 1
+    @lines_done = 0
+  }
+
+  line
+}
+
+// What the server can spare for a session's watching, given how many others watch.
+pub data Allowance {
+  may_watch: Bool,   // If not, a request to watch ends the session.
+  output_size: Int,  // Watched reports are only added to output that's smaller than this.
 }
 
 pub type Session {
@@ -58,22 +76,22 @@ pub fn Session.is_over(self, runs: Runs) -> Bool {
   @is_dismissed or (@has_input_ended and not @has_work(runs))
 }
 
-// Catches up with the watched run and answers requests, until there's a batch of output. Unless
-// `may_watch`, a request to watch ends the session.
-pub fn Session.work(edit self, edit runs: Runs, may_watch: Bool) {
+// Catches up with the watched run and answers requests, until there's a batch of output. A request
+// waits until it has caught up, so no reply comes in the middle of a report.
+pub fn Session.work(edit self, edit runs: Runs, allowance: Allowance) {
   input = replace(edit @input, [])
   var rest = input[..]
   while @output.size < output_batch_size {
     if edit @watch is some(watch) and watch.next_report(runs) is some(report) {
-      @output.add(protocol.report_lines(watch.name, watch.next_step, report))
-      watch.next_step += 1
+      if @output.size >= allowance.output_size { break }
+      @output.add(watch.take_line(report))
       continue
     }
 
     (line, after) = rest.cut('\n')
     if line.size > max_line_size { return @dismiss("too-long") }
     rest = after else break
-    @answer_line(edit runs, line, may_watch)
+    @answer_line(edit runs, line, allowance.may_watch)
     if @is_dismissed { return }
   }
 
