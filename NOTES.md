@@ -1,8 +1,10 @@
 # Notes
 
 ## Open questions about the spec
+- **Should the server find a cell that has moved far?** It doesn't, and can then be wrong without saying so. A garnet declared as `I 12.01` with a tolerance of 0.2°, whose exact pattern to 120° is for 12.070, gets `CELL 11.994550 0.001766` from 35 of its 86 peaks, and later steps stay wrong. At 1% off, some cubic patterns are flagged as transitions. Rules 1 to 4 still hold, and README.md says how far a cell may move. The alternative is to fit the lowest lines first and work upward, which a stray low peak could mislead, and which could only apply to new steps.
 - **Which cell predicts a line's position?** The spec doesn't say. A step starts from the run's latest refined cell (at first, the declared one), and is matched again from its own refined cell until that settles.
-- **How near are "two nearby peaks"?** Both have to be within the run's tolerance of one line. A distortion that throws one of them further out leaves it unassigned, and isn't flagged.
+- **How near are "two nearby peaks"?** Both have to be within the run's tolerance of one line. A distortion that throws one of them further out leaves it unassigned, and isn't flagged. Barium titanate's tetragonal pattern is flagged at a tolerance of 0.15°, but not at 0.1°. The alternative is a second, wider window for splits, which would also take more stray peaks for transitions.
+- **Are Kα2 peaks removed before they're sent?** They have to be, since a Kα1/Kα2 doublet within the tolerance counts as a split line. The alternative is to declare both wavelengths.
 - **Is only the first split step a transition?** Every step with a split line is flagged, so a client that joins late still hears of it. The first flag is the onset.
 - **Do the peaks of a split line count toward the cell?** They do, so the cell is then an average, and its error grows.
 - **Who may connect?** The spec has no sign-in, so anyone who can reach the port may add to any run and watch it.

@@ -40,6 +40,8 @@ A request is a line of words, and gets one `OK …` or `ERR …` line, in order.
 
 **Choose a tolerance that's wider than the splitting you expect,** since a line counts as split when two or more peaks are within the tolerance of it. It also has to cover how far the three lowest lines move in one step.
 
+**Keep each step's cell close to the last, and declare the first as closely.** If the highest line that you send has h² + k² + l² = N, the cell should move by under 1 part in 5N, which is 0.1% for N = 200. Any further, and the high lines can be matched to their neighbors. That gives a wrong cell with a small error, which later steps carry on from, and perhaps a false transition. Its usual sign is that many peaks are unassigned. A wider tolerance doesn't help, but leaving out the highest lines does.
+
 | A report's line | What it says |
 |-|-|
 | `REPORT name step temperature reference` | `reference` is the cell that predicted the positions. It's normally the refined one |
@@ -87,6 +89,7 @@ The proofs stop at these places:
 
 ## What's only tested
 - Bragg's law, the choice of line, and the cell and its error, which are compared with plain searches.
+- That a cell that moves by under 1 part in 5N is followed, on exact patterns up to 140°.
 - Reading requests, and the wording of replies and the log. On drawn steps, a report's text is read back, checked against the rules, and compared with the report.
 - That what was confirmed or reported survives a crash, a power failure or a failing disk, in simulation, and that a damaged journal is refused.
 - That a journal from an earlier build still gives the same reports, on the nine small runs in src/golden/. A change to the analysis that none of those notices could still alter other past reports.

@@ -1,3 +1,6 @@
+import ./lattice { Centering }
+import ./units { Angstroms, Tolerance }
+
 const face = Setup { centering: :face, wavelength: 1.540598, tolerance: 0.1 }
 
 fn analyze_silicon(peaks: [Angle]) -> Report {
@@ -53,4 +56,37 @@ test "two lines that are closer than the tolerance aren't taken for a split" {
 test "any scan can be analyzed" (setup: Setup, expected: Edge, scan: Scan) {
   report = analyze(setup, expected, scan)
   expect report.split_lines.all(line => report.peaks_on(line).size >= 2)
+}
+
+type LabCell = Angstroms where 3 <= it <= 25
+type Strain = Int where -100 <= it <= 100  // In hundredths of the most that README.md allows.
+
+// A dense pattern that moves further than this can be matched to the wrong lines.
+test "a whole pattern is followed if the cell moves by under 1 part in 5 times its highest line" (
+  centering: Centering,
+  tolerance: Tolerance,
+  expected: LabCell,
+  strain: Strain,
+) {
+  setup = Setup { centering, wavelength: 1.540598, tolerance }
+  highest = (2.0 * F64(expected) * 70.0.to_radians().sin() / 1.540598).powi(2).floor()
+  moved = F64(expected) * (1.0 + F64(strain) / 100.0 / (5.0 * highest))
+  edge = Edge.of(Angstroms.from_float(moved, :half_even) else panic("it's finite"))
+    else panic("it's in range")
+
+  lines = List
+    .filled_by(highest.to_int() else panic("it's finite"), i => i + 1)
+    .filter(line => centering.reflection_on(line) is not none)
+  peaks = lines.map(line => position(edge, line))
+  lowest = lines.first_items(3)
+  if lowest.all(line => (position(edge, line) - position(expected, line)).abs() <= tolerance) {
+    report = analyze(setup, expected, Scan { temperature: 25, peaks })
+    expect report.assignments.map(each => line_of(each) else 0) == lines
+    expect report.cell is some(cell) and (cell.edge - edge).abs() <= 0.000001
+    expect not report.is_transition()
+  }
+}
+
+fn position(edge: Edge, line: Int) -> Angle {
+  matching.predicted_angle(1.540598, edge, line) else panic("the pattern ends near 140°")
 }
