@@ -217,10 +217,7 @@ fn runs_with(shapes: Shapes) -> Runs {
 }
 
 // The acquisition waits while this text is worded, and its runs share the memory that holds it.
-test "watchers are owed little at a time however many they are, and one that reads gets it all" (
-  crowd: Crowd,
-  shapes: Shapes,
-) {
+fn check_watchers(crowd: Crowd, shapes: Shapes) {
   var runs = runs_with(shapes), server = Server {}
   for id in 0..crowd {
     var client = Client {}
@@ -242,4 +239,15 @@ test "watchers are owed little at a time however many they are, and one that rea
   var expected = "OK WATCH big 1\n"
   for i, ended in runs.get("big").ended { expected.add(protocol.report_lines("big", i + 1, ended)) }
   expect heard == expected
+}
+
+test "watchers are owed little at a time however many they are, and one that reads gets it all" (
+  crowd: Crowd,
+  shapes: Shapes,
+) {
+  check_watchers(crowd, shapes)
+}
+
+test "the most watchers are owed little of the largest steps" {
+  check_watchers(max_watchers, List.filled(2, Shape { peaks: 1000, lines: each(1, 500, 1000) }))
 }
