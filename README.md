@@ -75,7 +75,7 @@ Of the runs in memory (src/run.stet, src/runs.stet):
 - A new run, or a run's next step, peak or end, is accepted. So is a repeat, and everything else is refused. Neither a repeat nor a refusal changes anything.
 - The runs hold all that was accepted, and nothing else. A step ends with the very temperature and peaks that were accepted for it, and as many as its sender counted.
 - An entry leaves the other runs alone, and never changes a step that has ended.
-- Each step's `reference` is what comes of starting from the run's last cell, or else the declared one, and matching again from the refined cell. A step with no cell is judged by that last cell itself.
+- Each step's `reference` is what comes of starting from the run's last cell, or else the declared one, and matching again from the refined cell, up to a limit. That the limit is seven times is only tested. A step with no cell is judged by that last cell itself.
 
 Of saving (src/journal.stet, src/server.stet):
 - An entry is added to a run only once the journal has taken it. One that's refused or repeated changes neither.

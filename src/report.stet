@@ -1,5 +1,6 @@
 // What one step's peaks say about the sample. Only this module can make a Report, and none can
 // break the rules that are claimed below its type.
+import ./lattice
 import ./matching { Assignment, Setup }
 import ./refine { Cell, Observation }
 import ./units { Angle, Edge, Temperature }
@@ -48,7 +49,15 @@ spec fn has_two_peaks(assignments: [Assignment?], line: Int) -> Bool {
   assignments.count(each => line_of(each) == line) >= 2
 }
 
-fn line_of(assignment: Assignment?) -> Int? { (try assignment).reflection.line() }
+fn line_of(assignment: Assignment?) -> Int? {
+  // Both the code and the claims tell peaks' lines apart by this, so a slip here would fool both.
+  claim match assignment {
+    some(found) => result is some(line) and lattice.is_on(found.reflection, line)
+    none => result is none
+  }
+
+  (try assignment).reflection.line()
+}
 
 // The edge that's refined from a scan's peaks, when they're matched to the lines of `reference`.
 fn refined_edge(setup: Setup, reference: Edge, scan: Scan) -> Edge? {
