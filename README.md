@@ -85,7 +85,7 @@ The proofs stop at these places:
 - **Floating point.** Bragg's law, which predicts a position and says which lines are beside a peak, is only tested. So are the least-squares sums.
 - **Text.** The proofs begin after a request has been read, and end before a reply is worded.
 - **Restarts.** A record that can't be replayed is never passed off as replayed, but that a restart ends up with the same runs is only tested. Keeping what was synced is up to `server/wal` and the disk.
-- **Panics.** The proofs cover calls that return. That the analysis always does is only tested. A panic would stop the server.
+- **Panics.** The proofs cover calls that return. That the analysis always does is only tested, though its search for h, k and l is tried on every line that a run can reach. A panic would stop the server.
 
 ## What's only tested
 - Bragg's law, the choice of line, and the cell and its error, which are compared with plain searches.

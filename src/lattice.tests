@@ -35,3 +35,12 @@ type Line = Int where 1 <= it <= 4_100_000  // The largest cell and shortest wav
 test "the indices are in the usual order" (line: Line) {
   if Centering.primitive.reflection_on(line) is some(found) { expect found.h >= found.k >= found.l }
 }
+
+// The search panics if it finds nothing. A step is journaled before it's analyzed, so such a panic
+// would come again at every restart.
+test "the search ends without a panic on every line that a run can reach" {
+  set_time_limit(120s)
+  for line in 1..=4_100_000 {
+    if three_squares(line) is some(found) { expect found.line() == line }
+  }
+}
