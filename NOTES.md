@@ -7,7 +7,8 @@
 - **Are Kα2 peaks removed before they're sent?** They have to be, since a Kα1/Kα2 doublet within the tolerance counts as a split line. The alternative is to declare both wavelengths.
 - **Is only the first split step a transition?** Every step with a split line is flagged, so a client that joins late still hears of it. The first flag is the onset.
 - **Do the peaks of a split line count toward the cell?** They do, so the cell is then an average, and its error grows.
-- **Who may connect?** The spec has no sign-in, so anyone who can reach the port may add to any run and watch it.
+- **Who may connect?** The spec has no sign-in, so anyone who can reach the port may add to any run and watch it. They can also fill the memory with runs, or keep the acquisition out with 600 connections that never ask to watch.
+- **Should reports be saved, as well as peaks?** They aren't, so rule 5 depends on every later build analyzing old steps in the same way, which only the runs in src/golden/ check. Saving them would allow a better analysis at any time, but would need a new form of journal.
 
 ## Rules that must always hold
 1. Each peak is assigned to at most one reflection. The centering that I declared allows it, and its predicted position is within my tolerance of the peak.
@@ -29,9 +30,10 @@
 - The journal holds what was sent, and a restart works the reports out again. So to keep rule 5, a new way of analyzing may only apply to new steps, and the journal would have to say where it begins.
 - A run is never removed. To start afresh, use a new data folder. Two million peaks take about 110 MB of memory and 80 MB of disk, and a restart with them takes a few seconds.
 - Memory counts as full at 70% of its limit, which is `STET_MEMORY`, or else the container's or the machine's. Even an `END` is then refused, but repeats, `STATUS` and `WATCH` are still answered.
-- A step is logged when it ends, before it's synced, so a power failure can lose a step that was logged but never confirmed.
-- A connection watches one run at a time, and a second `WATCH` replaces the first. Its requests wait until it has caught up with that run.
+- A step is logged when it ends, before it's synced, so a power failure can lose a step that was logged but never confirmed. If standard error isn't read, lines are left out of the log, which then says how many.
+- A connection watches one run at a time, and a second `WATCH` replaces the first. Its requests wait until it has caught up with that run. If it also sends that run's `END`, it gets the report twice, as the reply and as a watcher.
 - Watchers take turns, so each gets a report more slowly when there are many, and one that's cut off may have only part of a report. All 500 take about 5 MB of memory.
 - A client that shuts its side down is sent its replies and the watched reports so far, and is then closed. A last line with no newline is ignored, and so are blank lines.
 - 600 clients can be connected, and more wait their turn. Only 500 of them can be watchers, and a connection counts as one from its first `WATCH`, even of a run that isn't declared yet. An idle one is kept, but one that takes none of its output for a minute is dropped.
+- After a crash, damage to the entries of the very last sync looks like an unfinished write. They're then dropped and logged, even if they were confirmed, and `STATUS` asks for them again.
 - The exit code is 2 for a bad option, 3 if another server has the journal, 4 if it's damaged, and 1 for any other failure.

@@ -91,7 +91,7 @@ The proofs stop at these places:
 - Bragg's law, the choice of line, and the cell and its error, which are compared with plain searches.
 - That a cell that moves by under 1 part in 5N is followed, on exact patterns up to 140°.
 - Reading requests, and the wording of replies and the log. On drawn steps, a report's text is read back, checked against the rules, and compared with the report.
-- That what was confirmed or reported survives a crash, a power failure or a failing disk, in simulation, and that a damaged journal is refused.
+- That what was confirmed or reported survives a crash, a power failure or a failing disk, in simulation, and that a journal that was damaged after a clean stop is refused.
 - That a journal from an earlier build still gives the same reports, on the nine small runs in src/golden/. A change to the analysis that none of those notices could still alter other past reports.
 - Resuming after a connection is cut at any byte, and clients that send at the same time.
 - That watchers get each step once and in order, compared with a model, and that one that stops reading holds nobody up. That a crowd of them can't keep the acquisition from connecting, and is owed little text at a time.
