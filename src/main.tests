@@ -435,9 +435,9 @@ const saved_requests: Str = embed "golden/requests.txt"
 const saved_replies: Str = embed "golden/replies.txt"
 
 // The server isn't running when the scenario begins.
-fn with_saved_journal(scenario: fn()) {
+fn with_saved_journal(files: [(Str, [u8])], scenario: fn()) {
   scenarios.run(main, autostart: false, settings: ["--listen", "127.0.0.1:8090"], () => {
-    for (name, contents) in saved_files { write_file("data/{name}", contents) }
+    for (name, contents) in files { write_file("data/{name}", contents) }
     scenario()
   })
 }
@@ -453,14 +453,14 @@ fn export_saved_runs(connection: Str) -> Text {
 }
 
 test "an earlier build's journal gives the very reports that it gave then" {
-  with_saved_journal(() => {
+  with_saved_journal(saved_files, () => {
     start([])
     expect export_saved_runs("a").lines() == saved_replies.lines()
   })
 }
 
 test "an earlier build's runs have all that was sent, and can be carried on" {
-  with_saved_journal(() => {
+  with_saved_journal(saved_files, () => {
     start([])
     expect not send("a", saved_requests).contains("ERR")
     expect export_saved_runs("b").lines() == saved_replies.lines()
@@ -473,8 +473,20 @@ test "an earlier build's runs have all that was sent, and can be carried on" {
   })
 }
 
+const garnet_files = embed "golden/garnet/data/"
+const garnet_replies: Str = embed "golden/garnet/replies.txt"
+
+test "a wrong cell that an earlier build reported stays as it was" {
+  with_saved_journal(garnet_files, () => {
+    start([])
+    expect send("a", "WATCH g 1\nSTATUS g\n") == garnet_replies
+    expect reports_in(send("b", "END g 1 86\n")) == reports_in(garnet_replies)
+    expect reports_in(garnet_replies).has("CELL 11.994500 0.001766 35")
+  })
+}
+
 test "the server won't start on a journal that's damaged or cut short" {
-  with_saved_journal(() => {
+  with_saved_journal(saved_files, () => {
     var journal = read_file_bytes("data/journal.0") else panic("it has just been written")
     if each(true, false) { journal[1000] ^= 1 } else { journal.truncate(1000) }
     write_file("data/journal.0", journal)

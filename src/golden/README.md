@@ -14,3 +14,5 @@ Don't change these files. To cover something new, save another journal beside th
 | halfway | A peak that's exactly between two lines |
 | huge | A fit that's over 100 Å |
 | empty | A run with no steps |
+
+garnet/ has the same three things, from the build of commit 49f37f8. Its run has a step that was reported with a wrong cell, and a second step with the same peaks, which is left open.

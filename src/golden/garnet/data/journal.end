@@ -1,0 +1,2 @@
+
+2912280159 5391 177 1 15
