@@ -4,6 +4,7 @@ import server/scenarios {
   checkpoint, close, kill, power_loss, read_file_bytes, run_command, send_sigterm, set_disk_fault,
   start, wait, write_bytes, write_file,
 }
+import ./patterns
 
 with scenarios
 
@@ -313,6 +314,118 @@ test "a step is logged when it ends, and not again for a repeat or a restart" {
   })
 }
 
+// ## A cell that has moved
+
+// Every body-centered line below 120°.
+fn garnet(edge: F64) -> List<Text> {
+  patterns.lowest_peaks(:body, 1.540598, edge, 1000).filter(angle => angle < 120).map(a => "{a}")
+}
+
+// Sends a step of the named run, and returns its report.
+fn report_of(name: Str, number: Int, peaks: [Text]) -> List<Text> {
+  reports_in(send("a", step(number, 25 * number, peaks.map(angle => angle[..]), name: name)))
+}
+
+fn has_transition(report: [Text]) -> Bool { report.any(line => line.starts_with("TRANSITION")) }
+
+test "a garnet is found half a percent from its declared cell, and the next step carries on" {
+  with_server(() => {
+    _ = send("a", "RUN g I 12.01 1.540598 {each("0.2", "0.5")}\n")
+    for number in 1..=2 {
+      report = report_of("g", number, garnet(12.07))
+      expect report.has("CELL 12.070000 0.000000 86") and not has_transition(report)
+    }
+  })
+}
+
+test "a garnet is found above a stray peak, and when it's smaller than was declared" {
+  with_server(() => {
+    _ = send("a", "RUN g I 12.01 1.540598 0.2\nRUN small I 12.01 1.540598 0.2\n")
+    report = report_of("g", 1, garnet(12.07) + ["10.600"])
+    expect report.has("CELL 12.070000 0.000000 86") and not has_transition(report)
+    expect report.has("UNASSIGNED 87 10.60000")
+    expect report_of("small", 1, garnet(11.8)).has("CELL 11.800000 0.000000 81")
+  })
+}
+
+// Ceria, 0.9% above the cell that it's declared with.
+const the_six: List<Text> = ["28.288", "32.778", "47.036", "55.798", "58.513", "68.710"]
+
+fn first_ceria_step(name: Str, peaks: [Text]) -> List<Text> {
+  expect send("a", "RUN {name} F 5.4116 1.540598 0.1\n") == "OK RUN {name}\n"
+  report_of(name, 1, peaks)
+}
+
+test "ceria is found after a jump, and is then followed from only three lines" {
+  with_server(() => {
+    report = first_ceria_step("c", the_six)
+    expect report[1..7].map(line => line.words().list()[3..6].join(""))
+      == ["111", "200", "220", "311", "222", "400"]
+    expect report[0] == "REPORT c 1 25.00 5.459992" and report.has("CELL 5.459992 0.000016 6")
+    expect report_of("c", 2, the_six[..3])[4].starts_with("CELL 5.4599")
+  })
+}
+
+test "five lines are enough to move the cell, and four aren't" {
+  with_server(() => {
+    expect first_ceria_step("five", the_six[..5]).has("CELL 5.459975 0.000015 5")
+    report = first_ceria_step("four", the_six[..4])
+    expect report[0] == "REPORT four 1 25.00 5.411600" and report.has("NOCELL 0")
+  })
+}
+
+test "a quarter of the peaks may be strays, not counting repeats" {
+  with_server(() => {
+    peaks = the_six + ["25.578", "35.152"]
+    expect first_ceria_step("two", peaks)[7..10]
+      == ["UNASSIGNED 7 25.57800", "UNASSIGNED 8 35.15200", "CELL 5.459992 0.000016 6"]
+    expect first_ceria_step("repeat", peaks + ["25.578"]).has("CELL 5.459992 0.000016 6")
+    expect first_ceria_step("three", peaks + ["43.355"]).has("NOCELL 0")
+  })
+}
+
+test "a split is judged by the cell that's found" {
+  with_server(() => {
+    report = first_ceria_step("c", the_six[..1] + ["32.738", "32.818"] + the_six[2..])
+    expect report.last_items(4)
+      == ["CELL 5.459997 0.000902 7", "SPLIT 2 0 0 2 3", "TRANSITION 25.00", "DONE c 1"]
+  })
+}
+
+test "a cell is only found within 2% of the run's last one" {
+  with_server(() => {
+    near: List<Text> = ["28.000", "32.442", "46.539", "55.193", "57.873", "67.931"]
+    far: List<Text> = ["27.820", "32.232", "46.228", "54.816", "57.474", "67.445"]
+    expect first_ceria_step("near", near).has("CELL 5.515017 0.000010 6")
+    expect first_ceria_step("far", far).has("NOCELL 0")
+
+    _ = first_ceria_step("c", the_six)
+    report = report_of("c", 2, far)
+    expect (edge_in(report) - 5.55).abs() <= 0.0001 and report[7].ends_with(" 6")
+  })
+}
+
+test "README.md's example gives the report that it shows" {
+  with_server(() => {
+    _ = send("a", "RUN bto P 4.009 1.540598 0.4\n")
+    expect reports_in(send("a", step(1, 100, ["38.885", "44.990", "45.320"], name: "bto"))) == [
+      "REPORT bto 1 100.00 4.011502",
+      "ASSIGNED 1 38.88500 1 1 1 38.85246",
+      "ASSIGNED 2 44.99000 2 0 0 45.16895",
+      "ASSIGNED 3 45.32000 2 0 0 45.16895",
+      "CELL 4.011502 0.008533 3",
+      "SPLIT 2 0 0 2 3",
+      "TRANSITION 100.00",
+      "DONE bto 1",
+    ]
+  })
+}
+
+fn edge_in(report: [Text]) -> F64 {
+  line = report.first_where(each => each.starts_with("CELL")) else panic("there's no cell")
+  line.words().list()[1].to_float() else panic("it's a number")
+}
+
 // ## Several runs and watchers
 
 type Sample = first | second
@@ -482,6 +595,18 @@ test "a wrong cell that an earlier build reported stays as it was" {
     expect send("a", "WATCH g 1\nSTATUS g\n") == garnet_replies
     expect reports_in(send("b", "END g 1 86\n")) == reports_in(garnet_replies)
     expect reports_in(garnet_replies).has("CELL 11.994500 0.001766 35")
+  })
+}
+
+test "a step that an earlier build left open gets its moved cell, and keeps it" {
+  with_saved_journal(garnet_files, () => {
+    start([])
+    second = reports_in(send("a", "END g 2 86\n"))
+    expect second.has("CELL 12.070000 0.000000 86")
+    kill()
+    start([])
+    expect reports_in(send("b", "WATCH g 1\n")) == reports_in(garnet_replies) + second
+    expect reports_in(send("c", "END g 2 86\n")) == second
   })
 }
 

@@ -1,0 +1,33 @@
+// Exact powder patterns for tests. They're worked out without the code that they test.
+import ./lattice { Centering }
+import ./units { Angle, Degrees, Wavelength }
+
+// Legendre's rule for sums of three squares, and what each centering leaves of them.
+pub fn is_line(centering: Centering, line: Int) -> Bool {
+  var rest = line
+  while rest % 4 == 0 { rest /= 4 }
+  rest % 8 != 7 and match centering {
+    :primitive => true
+    :body => line % 2 == 0
+    :face => line % 4 == 0 or line % 8 == 3
+  }
+}
+
+// Returns none for a line that the wavelength can't reach.
+pub fn position(wavelength: Wavelength, edge: F64, line: Int) -> Angle? {
+  spacing = edge / F64(line).sqrt()
+  if F64(wavelength) >= 2.0 * spacing { return none }
+  degrees = (F64(wavelength) / (2.0 * spacing)).asin().to_degrees() * 2.0
+  Angle.of(try Degrees.from_float(degrees, :half_even))
+}
+
+// There are fewer than `count` if the wavelength doesn't reach so many lines.
+pub fn lowest_peaks(centering: Centering, wavelength: Wavelength, edge: F64, count: Int) -> List<Angle> {
+  var peaks = List<Angle>(), line = 1
+  while peaks.size < count and position(wavelength, edge, line) is some(angle) {
+    if is_line(centering, line) { peaks.push(angle) }
+    line += 1
+  }
+
+  peaks
+}
