@@ -4,7 +4,11 @@ import server/scenarios {
   checkpoint, close, kill, power_loss, read_file_bytes, run_command, send_sigterm, set_disk_fault,
   start, wait, write_bytes, write_file,
 }
+import ./lattice { Centering }
+import ./matching { Setup }
 import ./patterns
+import ./report as analysis
+import ./units { Angstroms, Degrees, Wavelength }
 
 with scenarios
 
@@ -424,6 +428,42 @@ test "README.md's example gives the report that it shows" {
 fn edge_in(report: [Text]) -> F64 {
   line = report.first_where(each => each.starts_with("CELL")) else panic("there's no cell")
   line.words().list()[1].to_float() else panic("it's a number")
+}
+
+// These keep clear of the very ends of the ranges, which rounding can take a fit across.
+type TrueEdge = Angstroms where 1.03 <= it <= 98
+type Strain = Int where -1990 <= it <= 1990  // In parts per 100,000.
+
+type UsableTolerance = Degrees where 0.001 <= it <= 5
+type LineCount = Int where 5 <= it <= 150
+
+test "the lowest lines of any cell within 2% give that cell and no transition, for good" (
+  centering: Centering,
+  wavelength: Wavelength,
+  tolerance: UsableTolerance,
+  edge: TrueEdge,
+  strain: Strain,
+  count: LineCount,
+) {
+  peaks = patterns.lowest_peaks(centering, wavelength, F64(edge), count)
+  declared = patterns.nearest_edge(F64(edge) / (1.0 + F64(strain) / 100_000.0))
+  setup = Setup { centering, wavelength, tolerance }
+  followed = analysis.analyze(setup, declared, analysis.Scan { temperature: 25, peaks })
+  if peaks.size < 5 or patterns.count_hits(followed) == peaks.size { return }
+
+  with_server(() => {
+    _ = send("a", "RUN x {centering.letter} {declared} {wavelength} {tolerance}\n")
+    lines = report_of("x", 1, peaks.map(angle => "{angle}"))
+    expect lines.count(line => line.starts_with("ASSIGNED")) == peaks.size
+    expect not has_transition(lines)
+
+    // The peaks are rounded to five places, and the cell to six.
+    expect (edge_in(lines) - F64(edge)).abs() <= 1e-6 + F64(edge) * 5e-6 / F64(peaks[0])
+
+    kill()
+    start([])
+    expect reports_in(send("b", "WATCH x 1\n")) == lines
+  })
 }
 
 // ## Several runs and watchers

@@ -1,6 +1,7 @@
 // Exact powder patterns for tests. They're worked out without the code that they test.
 import ./lattice { Centering }
-import ./units { Angle, Degrees, Wavelength }
+import ./report { Report }
+import ./units { Angle, Angstroms, Degrees, Edge, Wavelength }
 
 // Legendre's rule for sums of three squares, and what each centering leaves of them.
 pub fn is_line(centering: Centering, line: Int) -> Bool {
@@ -30,4 +31,21 @@ pub fn lowest_peaks(centering: Centering, wavelength: Wavelength, edge: F64, cou
   }
 
   peaks
+}
+
+pub fn nearest_edge(length: F64) -> Edge {
+  Edge.of(Angstroms.from_float(length, :half_even) else panic("it's finite")) else panic("it's in range")
+}
+
+// How many lines have one of their peaks within half the tolerance.
+pub fn count_hits(report: Report) -> Int {
+  var lines = List<Int>()
+  for i, each in report.assignments {
+    found = each else continue
+    if (report.scan.peaks[i] - found.predicted).abs() * 2 <= report.setup.tolerance {
+      lines.push_unique(found.reflection.line())
+    }
+  }
+
+  lines.size
 }
