@@ -50,7 +50,7 @@ pub fn predicted_angle(wavelength: Wavelength, cell: Edge, line: Int) -> Angle? 
 }
 
 // Bragg's law, read backward, puts a peak between this value of h² + k² + l² and the next.
-fn line_below(wavelength: Wavelength, cell: Edge, angle: Angle) -> Int {
+pub fn line_below(wavelength: Wavelength, cell: Edge, angle: Angle) -> Int {
   claim result >= 0
 
   root = 2.0 * F64(cell) * theta(angle).sin() / F64(wavelength)

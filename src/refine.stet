@@ -9,7 +9,7 @@ pub data Observation { angle: Angle, line: Int }
 pub data Cell { edge: Edge, error: Angstroms }
 
 // A cell, before it's rounded.
-data Solution { edge: F64, error: F64 }
+pub data Solution { edge: F64, error: F64 }
 
 // One peak's equation, y = x / edge.
 data Equation { x: F64, y: F64 }
@@ -56,3 +56,45 @@ fn solve(wavelength: Wavelength, observations: [Observation]) -> Solution {
   // The error of 1 / edge is √(variance / xx).
   Solution { edge, error: edge * edge * (variance / xx).sqrt() }
 }
+
+// ## A fit that peaks join and leave
+
+// Gives what `solve` would, near enough to choose among cells, without going over all the peaks.
+pub type RunningFit { count: Int = 0, xx: Sum = Sum {}, xy: Sum = Sum {}, yy: Sum = Sum {} }
+
+pub fn RunningFit.new() -> RunningFit { RunningFit {} }
+
+// `times` is 1 to add an observation, or -1 to take it out again.
+pub fn RunningFit.add(edit self, wavelength: Wavelength, observation: Observation, times: Int) {
+  Equation { x, y } = equation(wavelength, observation)
+  @count += times
+  @xx.add(F64(times) * x * x)
+  @xy.add(F64(times) * x * y)
+  @yy.add(F64(times) * y * y)
+}
+
+pub fn RunningFit.solve(self) -> Solution? {
+  if @count < 3 { return none }
+  edge = @xx.total() / @xy.total()
+
+  // Rounding can take a perfect fit's variance below zero.
+  variance = max(@yy.total() - @xy.total() / edge, 0.0) / F64(@count - 1)
+  Solution { edge, error: edge * edge * (variance / @xx.total()).sqrt() }
+}
+
+// Neumaier's compensated sum. A peak near 180° can outweigh the rest by 10^14, and would leave
+// nothing of them in a plain sum when it was taken out.
+data Sum { rounded: F64 = 0.0, lost: F64 = 0.0 }
+
+fn Sum.add(edit self, term: F64) {
+  next = @rounded + term
+  @lost += if @rounded.abs() >= term.abs() {
+    @rounded - next + term
+  } else {
+    term - next + @rounded
+  }
+
+  @rounded = next
+}
+
+fn Sum.total(self) -> F64 { @rounded + @lost }

@@ -60,3 +60,20 @@ test "the fit is the edge that a plain search finds, with the textbook's error" 
 fn misfit(observations: [Observation], edge: F64) -> F64 {
   observations.sum(each => (F64(each.angle) - position(edge, each.line)).powi(2))
 }
+
+test "a running fit is the fit of the peaks that are left in it" (
+  noise: [Noise; 7],
+  passing: List<Angle>,
+) {
+  observations =
+    List.filled_by(7, i => observe(position(4.05, lines[i]) + F64(noise[i]) / 10_000.0, lines[i]))
+  others = (passing + [179.99999]).map(angle => Observation { angle, line: 27 })
+  var running = RunningFit.new()
+  for each in others + observations { running.add(copper, each, 1) }
+  for each in others { running.add(copper, each, -1) }
+
+  expected = solve(copper, observations)
+  expect running.solve() is some(found)
+    and (found.edge - expected.edge).abs() <= 1e-9
+    and (found.error - expected.error).abs() <= 1e-7
+}
