@@ -8,7 +8,7 @@ import ./lattice { Centering }
 import ./matching { Setup }
 import ./patterns
 import ./report as analysis
-import ./units { Angstroms, Degrees, Wavelength }
+import ./units { Wavelength }
 
 with scenarios
 
@@ -430,19 +430,14 @@ fn edge_in(report: [Text]) -> F64 {
   line.words().list()[1].to_float() else panic("it's a number")
 }
 
-// These keep clear of the very ends of the ranges, which rounding can take a fit across.
-type TrueEdge = Angstroms where 1.03 <= it <= 98
-type Strain = Int where -1990 <= it <= 1990  // In parts per 100,000.
-
-type UsableTolerance = Degrees where 0.001 <= it <= 5
 type LineCount = Int where 5 <= it <= 150
 
 test "the lowest lines of any cell within 2% give that cell and no transition, for good" (
   centering: Centering,
   wavelength: Wavelength,
-  tolerance: UsableTolerance,
-  edge: TrueEdge,
-  strain: Strain,
+  tolerance: patterns.UsableTolerance,
+  edge: patterns.TrueEdge,
+  strain: patterns.Strain,
   count: LineCount,
 ) {
   peaks = patterns.lowest_peaks(centering, wavelength, F64(edge), count)

@@ -1,7 +1,17 @@
-// Exact powder patterns for tests. They're worked out without the code that they test.
+// Powder patterns for tests, and slow ways to judge them. The patterns are worked out without the
+// code that they test.
+import random
 import ./lattice { Centering }
+import ./matching { Setup }
+import ./refine { Observation }
 import ./report { Report }
 import ./units { Angle, Angstroms, Degrees, Edge, Wavelength }
+
+// These keep clear of the very ends of the ranges, which rounding can take a fit across.
+pub type TrueEdge = Angstroms where 1.03 <= it <= 98
+pub type Strain = Int where -1990 <= it <= 1990  // In parts per 100,000.
+
+pub type UsableTolerance = Degrees where 0.001 <= it <= 5
 
 // Legendre's rule for sums of three squares, and what each centering leaves of them.
 pub fn is_line(centering: Centering, line: Int) -> Bool {
@@ -33,6 +43,8 @@ pub fn lowest_peaks(centering: Centering, wavelength: Wavelength, edge: F64, cou
   peaks
 }
 
+pub fn any_angle(edit rng: random.Rng) -> Angle { Angle(Degrees.units(1 + rng.below(17_999_999))) }
+
 pub fn nearest_edge(length: F64) -> Edge {
   Edge.of(Angstroms.from_float(length, :half_even) else panic("it's finite")) else panic("it's in range")
 }
@@ -48,4 +60,15 @@ pub fn count_hits(report: Report) -> Int {
   }
 
   lines.size
+}
+
+// Whether the peaks that a cell assigns are fitted by that same cell.
+pub fn is_settled(setup: Setup, edge: Edge, peaks: [Angle]) -> Bool {
+  var observations = List<Observation>()
+  for i, each in matching.assign(setup, edge, peaks) {
+    found = each else continue
+    observations.push(Observation { angle: peaks[i], line: found.reflection.line() })
+  }
+
+  refine.fit(setup.wavelength, observations)?.edge == edge
 }

@@ -34,26 +34,25 @@ data Passage {
 // The next thing that will happen to a peak.
 data Event { edge: Int, stage: Stage, passage: Passage }
 
-// Returns the settled cells from `low` to `high` that hit at least `min_hits` lines. The peaks have
-// to be distinct. It takes time in proportion to the number of lines that pass them.
-pub fn settled_cells(
+// Calls `visit` with each settled cell from `low` to `high`. The peaks have to be distinct. It takes
+// time in proportion to the number of lines that pass them.
+pub fn each_settled_cell(
   setup: Setup,
   low: Edge,
   high: Edge,
   peaks: [Angle],
-  min_hits: Int,
-) -> List<Candidate> {
+  visit: fn(Candidate),
+) {
   var events = Heap.of(peaks.map(angle => first_event(setup, low, angle)), is_earlier)
-  var fit = RunningFit.new(), hits_by_line = Map<Int, Int>(), found = List<Candidate>()
+  var fit = RunningFit.new(), hits_by_line = Map<Int, Int>()
   var from = low.units
   while from <= high.units and events.peek() is some(event) {
     if event.edge > from {
-      if hits_by_line.size >= min_hits
-          and fit.solve() is some(solution)
+      if fit.solve() is some(solution)
           and Angstroms.from_float(solution.edge, :half_even) is some(edge)
           and from <= edge.units < event.edge
           and edge <= high {
-        found.push(Candidate { edge, hits: hits_by_line.size, error: solution.error })
+        visit(Candidate { edge, hits: hits_by_line.size, error: solution.error })
       }
 
       from = event.edge
@@ -70,8 +69,6 @@ pub fn settled_cells(
 
     events.replace_first(next_event(setup, event), is_earlier)
   }
-
-  found
 }
 
 fn is_earlier(a: Event, b: Event) -> Bool { a.edge < b.edge }

@@ -8,13 +8,7 @@ fn try_every_edge(setup: Setup, low: Edge, high: Edge, peaks: [Angle]) -> List<(
   var settled = List<(Edge, Int)>()
   for units in low.units..=high.units {
     edge = Edge(Angstroms.units(units))
-    var observations = List<Observation>()
-    for i, each in matching.assign(setup, edge, peaks) {
-      found = each else continue
-      observations.push(Observation { angle: peaks[i], line: found.reflection.line() })
-    }
-
-    if refine.fit(setup.wavelength, observations)?.edge == edge {
+    if patterns.is_settled(setup, edge, peaks) {
       judged = report.analyze(setup, edge, Scan { temperature: 25, peaks: copy peaks })
       settled.push((edge, patterns.count_hits(judged)))
     }
@@ -24,8 +18,9 @@ fn try_every_edge(setup: Setup, low: Edge, high: Edge, peaks: [Angle]) -> List<(
 }
 
 fn check_sweep(setup: Setup, peaks: [Angle]) {
-  expect settled_cells(setup, 1, 1.01, peaks, 0).map(each => (each.edge, each.hits))
-    == try_every_edge(setup, 1, 1.01, peaks)
+  var found = List<(Edge, Int)>()
+  each_settled_cell(setup, 1, 1.01, peaks, each => found.push((each.edge, each.hits)))
+  expect found == try_every_edge(setup, 1, 1.01, peaks)
 }
 
 // A cell of 1 Å has the fewest edges to try, and these give it from 16 to 400 lines.
@@ -45,7 +40,7 @@ test "the sweep finds the cells that trying every edge does" (
 
 fn spread(seed: u64) -> List<Angle> {
   var rng = random.new(seed)
-  List.filled_by(6, _ => Angle(Degrees.units(1 + rng.below(17_999_999))))
+  List.filled_by(6, _ => patterns.any_angle(edit rng))
 }
 
 test "a cell is found though one of its peaks is all but halfway between two lines" {
