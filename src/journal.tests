@@ -29,3 +29,7 @@ test "a journal isn't opened if one of its records can't be read or doesn't fit 
   var runs = Runs.new()
   expect open("data", edit runs) fails error.Error { cause: :damaged, .. }
 }
+
+test "a record reads back as it was saved" (record: Record) {
+  expect decode(encode(record)) == record
+}

@@ -366,7 +366,7 @@ test "ceria is found after a jump, and is then followed from only three lines" {
     expect report[1..7].map(line => line.words().list()[3..6].join(""))
       == ["111", "200", "220", "311", "222", "400"]
     expect report[0] == "REPORT c 1 25.00 5.459992" and report.has("CELL 5.459992 0.000016 6")
-    expect report_of("c", 2, the_six[..3])[4].starts_with("CELL 5.4599")
+    expect (edge_in(report_of("c", 2, the_six[..3])) - 5.46).abs() <= 0.0001
   })
 }
 

@@ -54,9 +54,15 @@ pub fn replaces(other: Report, followed: Report, last: Edge) -> Bool {
     and hit_lines(other).size >= hits_needed(followed)
 }
 
+// Whether a report is matched from the run's last cell, or else may replace the one that is.
+pub spec fn is_judged_from(given: Report, last: Edge) -> Bool {
+  given.reference == report.reference_for(given.setup, last, given.scan)
+    or may_replace(given, report.analyze(given.setup, last, given.scan), last)
+}
+
 // A step's report. `moved_to` is the cell that a search found, which is only taken by the rule.
 pub fn conclude(setup: Setup, last: Edge, scan: Scan, moved_to: Edge?) -> Report {
-  claim result.setup == setup and result.scan == scan
+  claim result.setup == setup and result.scan == scan and is_judged_from(result, last)
   claim result == report.analyze(setup, last, scan)
     or (moved_to is not none and may_replace(result, report.analyze(setup, last, scan), last))
 

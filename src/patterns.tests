@@ -33,7 +33,12 @@ pub fn position(wavelength: Wavelength, edge: F64, line: Int) -> Angle? {
 }
 
 // There are fewer than `count` if the wavelength doesn't reach so many lines.
-pub fn lowest_peaks(centering: Centering, wavelength: Wavelength, edge: F64, count: Int) -> List<Angle> {
+pub fn lowest_peaks(
+  centering: Centering,
+  wavelength: Wavelength,
+  edge: F64,
+  count: Int,
+) -> List<Angle> {
   var peaks = List<Angle>(), line = 1
   while peaks.size < count and position(wavelength, edge, line) is some(angle) {
     if is_line(centering, line) { peaks.push(angle) }
@@ -46,7 +51,8 @@ pub fn lowest_peaks(centering: Centering, wavelength: Wavelength, edge: F64, cou
 pub fn any_angle(edit rng: random.Rng) -> Angle { Angle(Degrees.units(1 + rng.below(17_999_999))) }
 
 pub fn nearest_edge(length: F64) -> Edge {
-  Edge.of(Angstroms.from_float(length, :half_even) else panic("it's finite")) else panic("it's in range")
+  Edge.of(Angstroms.from_float(length, :half_even) else panic("it's finite"))
+    else panic("it's in range")
 }
 
 // How many lines have one of their peaks within half the tolerance.

@@ -1,7 +1,9 @@
 // One heating run, and the rules for adding to it. Steps and their peaks are numbered from 1, so
 // that whatever is sent twice is recognized, and whatever is skipped is noticed.
 import ./matching { Setup }
+import ./moved
 import ./report { Report, Scan }
+import ./search
 import ./units { Angle, Edge, Temperature }
 
 const max_peaks_per_step = 1000
@@ -31,10 +33,10 @@ pub type Run {
 }
   // Every step was judged by the centering, wavelength and tolerance that were declared.
   claim every each in @ended { each.setup == @declaration.setup }
-  // Every step was matched starting from the last cell that the run had before it.
+  // Every step was matched starting from the last cell that the run had before it, unless another
+  // cell could replace that answer.
   claim every i, each in @ended {
-    each.reference
-      == report.reference_for(each.setup, last_edge(@declaration, @ended[..i]), each.scan)
+    moved.is_judged_from(each, last_edge(@declaration, @ended[..i]))
   }
   claim @latest_edge == last_edge(@declaration, @ended)
 
@@ -122,8 +124,13 @@ pub fn Run.is_new(self, change: Change) -> Bool fails Refusal {
   }
 }
 
-// Makes a change, unless the run already has it.
-pub fn Run.add(edit self, change: Change) {
+// The cell that the open step has moved to, if it were to end now.
+pub fn Run.find_moved_cell(self) -> Edge? {
+  search.find_moved_cell(@declaration.setup, @latest_edge, try @open)
+}
+
+// Makes a change, unless the run already has it. `moved_to` only matters to a step's end.
+pub fn Run.add(edit self, change: Change, moved_to: Edge? = none) {
   // The declaration and the steps that have ended never change, and a refusal changes nothing.
   claim @declaration == old @declaration
   claim @ended.size >= old @ended.size and @ended[..old @ended.size] == old @ended
@@ -151,6 +158,11 @@ pub fn Run.add(edit self, change: Change) {
     }
   }
 
+  // Its report depends only on the run so far and `moved_to`, so a restart gives the same one.
+  claim if (old self).awaits(change) and change is :end(step, _) and old @open is some(scan) {
+    @ended[step - 1] == moved.conclude(@declaration.setup, old @latest_edge, scan, moved_to)
+  }
+
   // A peak that's accepted is in the place that its sender gave, and so can't be counted twice.
   claim if succeeds and change is :peak(step, number, angle) {
     @scan(step) is some(scan) and scan.peaks.get(number - 1) == angle
@@ -174,7 +186,7 @@ pub fn Run.add(edit self, change: Change) {
     }
     :end(_, _) => {
       scan = @open.take() else panic("only the open step can end")
-      findings = report.analyze(@declaration.setup, @latest_edge, scan)
+      findings = moved.conclude(@declaration.setup, @latest_edge, scan, moved_to)
       if findings.cell is some(cell) { @latest_edge = cell.edge }
       @ended.push(findings)
     }

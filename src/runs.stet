@@ -1,12 +1,13 @@
 // The heating runs that the server knows, by name.
 import bytes { Bytes }
 import ./run { Change, Declaration, Refusal, Run }
+import ./units { Edge }
 
 const name_bytes = ascii_set_where(c => c is 'a'..='z' | 'A'..='Z' | '0'..='9' | '-' | '_' | '.')
 
 pub type Name = Text where 1 <= it.size <= 64 and it.bytes.all(byte => name_bytes.has(byte))
 
-// One thing that the acquisition software has said. The journal is a list of these.
+// One thing that the acquisition software has said.
 pub type Entry = declare(name: Name, declaration: Declaration) | change(name: Name, change: Change)
 
 pub Entry is Bytes
@@ -64,8 +65,14 @@ pub fn Runs.is_new(self, entry: Entry) -> Bool {
   }
 }
 
+// For an entry that's about to end a step, the cell that the step has moved to.
+pub fn Runs.find_moved_cell(self, entry: Entry) -> Edge? {
+  :change(name, :end(_, _)) = entry else return none
+  @get(name).find_moved_cell()
+}
+
 // Adding an entry a second time changes nothing.
-pub fn Runs.add(edit self, entry: Entry) {
+pub fn Runs.add(edit self, entry: Entry, moved_to: Edge? = none) {
   // The next entry is accepted, and so is any repeat. Neither a repeat nor a refusal changes
   // anything.
   claim succeeds == ((old self).awaits(entry) or (old self).holds(entry))
@@ -90,7 +97,7 @@ pub fn Runs.add(edit self, entry: Entry) {
     :declare(name, declaration) => if @is_new(entry) { @by_name[name] = Run.new(declaration) }
     :change(name, change) => {
       edit known = @by_name.get(name) else fail Refusal.unknown_run
-      known.add(change)
+      known.add(change, moved_to)
     }
   }
 }

@@ -34,8 +34,8 @@ data Passage {
 // The next thing that will happen to a peak.
 data Event { edge: Int, stage: Stage, passage: Passage }
 
-// Calls `visit` with each settled cell from `low` to `high`. The peaks have to be distinct. It takes
-// time in proportion to the number of lines that pass them.
+// Calls `visit` with each settled cell from `low` to `high`. The peaks have to be distinct. It
+// takes time in proportion to the number of lines that pass them.
 pub fn each_settled_cell(
   setup: Setup,
   low: Edge,
