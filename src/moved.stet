@@ -3,7 +3,7 @@ import ./matching { Setup }
 import ./report { Report, Scan }
 import ./units { Angstroms, Edge }
 
-const min_hits = 5
+pub const min_hits = 5
 const max_move_percent = 2
 
 // The lines that have one of their peaks within half the tolerance.

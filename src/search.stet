@@ -39,13 +39,14 @@ fn peaks_to_sweep(setup: Setup, last: Edge, peaks: [Angle]) -> List<Angle> {
   swept
 }
 
-// Leaves out the cells for which more than `spare_peaks` of the peaks add no hit.
+// Up to `spare_peaks` of these peaks may add no hit. The fewest hits have to be among them too, as
+// the unswept ones are on lines so close that they hit by chance.
 fn best_candidates(setup: Setup, last: Edge, peaks: [Angle], spare_peaks: Int) -> List<Candidate> {
   low = Edge.of(last - moved.max_move(last)) else 1
   high = Edge.of(last + moved.max_move(last)) else 100
   var best = List<Candidate>()
   sweep.each_settled_cell(setup, low, high, peaks, found => {
-    if found.hits < peaks.size - spare_peaks { return }
+    if found.hits < max(peaks.size - spare_peaks, moved.min_hits) { return }
     best.insert(
       best.partition_point(each => (-each.hits, each.error) <= (-found.hits, found.error)),
       found,

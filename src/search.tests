@@ -119,6 +119,14 @@ test "very high lines alone are too many to try, but don't stop the low ones fin
   expect (conclude(setup, 100, very_high + peaks).reference - 98.5).abs() <= 0.0002
 }
 
+test "a cell isn't picked from the first few of many very high lines" {
+  var rng = random.new(each(1, 2, 3, 4))
+  setup = Setup { centering: :primitive, wavelength: 0.1, tolerance: 0.00004 }
+  peaks = List.filled_by(200, i => Angle(Degrees.units(4_700_000 + 40_000 * i + rng.below(1000))))
+  expect peaks_to_sweep(setup, 98, peaks).size == 3
+  expect find_moved_cell(setup, 98, Scan { temperature: 25, peaks }) is none
+}
+
 test "any scan can be searched" (setup: Setup, last: Edge, drawn: List<Angle>, seed: u64) {
   var rng = random.new(seed)
   peaks = drawn + List.filled_by(5, _ => patterns.any_angle(edit rng))

@@ -123,6 +123,32 @@ def largest_steps(count):
     return found
 
 
+def longest_searches():
+    """The lowest 1,000 lines of a cell that has moved, and then the most lines that are swept."""
+    def without_fours(line):
+        return line if line % 4 else without_fours(line // 4)
+
+    def angle(edge, line):
+        return 2 * math.degrees(math.asin(COPPER * math.sqrt(line) / (2 * edge)))
+
+    rng = random.Random(3)
+    lines = [n for n in range(1, 4000) if n % 8 == 3 or (n % 4 == 0 and without_fours(n) % 8 != 7)]
+    found = []
+    for name, centering, angles in [
+        ("moved", "F", [angle(49, line) for line in lines[:1000]]),
+        ("dense", "P", [angle(50, rng.uniform(1900, 2100)) for _ in range(1000)]),
+    ]:
+        talk(f"RUN {name} {centering} 50 {COPPER} 0.001\n")
+        *peaks, end = step(name, 1, 25, angles).splitlines(keepends=True)
+        talk("".join(peaks))
+        began = time.monotonic()
+        found += reports(talk(end))
+        assert time.monotonic() - began < 1
+    check_rules(found[0], COPPER, 0.001)
+    assert found[0]["CELL"] == [["49.000000", "0.000000", "1000"]]
+    return found
+
+
 def many_watchers():
     watchers = [connect() for _ in range(500)]
     talk("RUN busy F 4.2 1.54 0.1\n")
@@ -146,6 +172,7 @@ try:
     start()
     oxide = timed("a heating run", heating_run)
     large = timed("the largest steps", lambda: largest_steps(100))
+    searched = timed("the longest searches", longest_searches)
     timed("many watchers", many_watchers)
 
     # A second server can't use the same journal.
@@ -157,6 +184,7 @@ try:
     timed("a restart", start)
     assert reports(talk("WATCH oxide 1\n")) == oxide
     assert reports(talk("WATCH large 1\n")) == large
+    assert reports(talk("WATCH moved 1\nWATCH dense 1\n")) == searched
 
     servers[-1].terminate()
     assert servers[-1].wait(timeout=30) == 0
