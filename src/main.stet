@@ -7,11 +7,15 @@ import tasks
 import server/wal
 import ./journal
 import ./runs { Runs }
+import ./search
 import ./server
 
 // The runs only change along with the journal, so that a restart can rebuild them.
 claim never uses Runs.add except [journal.add, journal.open]
 claim never uses wal.write except [journal.add]
+
+// A restart takes a moved cell from the journal, so a change to the search can't alter a report.
+claim never uses search.find_moved_cell except [journal.add]
 
 data Options is cli.Cli {
   listen: net.Address,  // where clients connect

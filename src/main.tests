@@ -645,6 +645,16 @@ test "a step that an earlier build left open gets its moved cell, and keeps it" 
   })
 }
 
+const moved_files = embed "golden/moved/data/"
+const moved_replies: Str = embed "golden/moved/replies.txt"
+
+test "the moved cells that an earlier build found stay as they were" {
+  with_saved_journal(moved_files, () => {
+    start([])
+    expect send("a", "WATCH c 1\nSTATUS c\nWATCH g 1\nSTATUS g\n") == moved_replies
+  })
+}
+
 test "the server won't start on a journal that's damaged or cut short" {
   with_saved_journal(saved_files, () => {
     var journal = read_file_bytes("data/journal.0") else panic("it has just been written")

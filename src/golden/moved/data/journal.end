@@ -1,0 +1,2 @@
+
+4083177288 3539 116 1 15
