@@ -132,8 +132,8 @@ test "a client may instead send the whole run again, and hang up without reading
 // The ways in which a watcher can keep its connection.
 type Habit = reads | stops_reading | shuts_down_unread | waits_for_the_run
 
-fn watcher(number: Int, habit: Habit) -> test_peers.Client {
-  var steps: List<Step> = [Step { after_ms: 1000, action: :dial(7000) }]
+fn watcher(number: Int, habit: Habit, dials_at_ms: Int = 1000) -> test_peers.Client {
+  var steps: List<Step> = [Step { after_ms: dials_at_ms, action: :dial(7000) }]
   if habit is :stops_reading | :shuts_down_unread {
     steps.push(Step { action: :limit_reads(0, 1000) })
   }
@@ -146,26 +146,25 @@ fn watcher(number: Int, habit: Habit) -> test_peers.Client {
 }
 
 // Its reports come to a little more than a simulated socket holds.
-fn long_run() -> Text {
+fn long_run(last_step_peaks: Int) -> Text {
   var text = requests[0]
-  for step in 1..=3 {
-    text.add("STEP bto {step} 25\n")
-    for peak in 1..=1000 { text.add("PEAK bto {step} {peak} 1\n") }
-    text.add("END bto {step} 1000\n")
+  for i, count in [1000, 1000, last_step_peaks] {
+    text.add("STEP bto {i + 1} 25\n")
+    for peak in 1..=count { text.add("PEAK bto {i + 1} {peak} 1\n") }
+    text.add("END bto {i + 1} {count}\n")
   }
 
   text
 }
 
-test "however many watchers come, and whatever they do, the acquisition is let in" {
-  set_time_limit(120s)
-  habit = each(Habit.all)
-  var clients = List.filled_by(limits.max_connections + 10, number => watcher(number, habit))
+// The acquisition sends a run before the watchers come, and reconnects once they all have.
+fn check_acquisition_is_let_in(take watchers: List<test_peers.Client>, last_step_peaks: Int) {
+  var clients = watchers
   clients.push(test_peers.Client {
     name: "acquisition",
     steps: [
       dial,
-      test_peers.send(0, long_run()),
+      test_peers.send(0, long_run(last_step_peaks)),
       Step { after_ms: 500, action: :close },
       Step { after_ms: 5000, action: :dial(7000) },
       test_peers.send(0, "STEP bto 4 25\n"),
@@ -185,6 +184,23 @@ test "however many watchers come, and whatever they do, the acquisition is let i
     () => run_server() catch e { panic("the server didn't start: {e}") },
   )
   expect last_reply == "OK STEP bto 4"
+}
+
+test "however many watchers come, and whatever they do, the acquisition is let in" {
+  set_time_limit(120s)
+  habit = each(Habit.all)
+  watchers = List.filled_by(limits.max_connections + 10, number => watcher(number, habit))
+  check_acquisition_is_let_in(watchers, 1000)
+}
+
+// Each is owed 65,548 bytes, so its session is over while the end of its last report is unsent.
+test "watchers that are being closed keep their places until their sockets have drained" {
+  set_time_limit(120s)
+  watchers = List.filled_by(limits.max_connections + 10, number => {
+    watcher(number, :shuts_down_unread, dials_at_ms: if number < 400 { 1000 } else { 3000 })
+  })
+
+  check_acquisition_is_let_in(watchers, 857)
 }
 
 type Crowd = Int where 1 <= it <= max_watchers
