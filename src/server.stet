@@ -56,7 +56,12 @@ fn Server.run_round(edit self, edit runs: Runs) {
   claim before Conns<Int>.send(_, _, text) { journal.sync returned true or text == "ERR down\n" }
   claim before journal.add(_, _) { journal.sync never called }
 
-  @take_events()
+  // A watcher's place is only freed by the news that its socket has closed.
+  claim every id in old @watchers {
+    @watchers.has(id) or any Server.take_event(_, event) returned _ { is_close_of(event, id) }
+  }
+
+  while @sockets.next() is some(event) { @take_event(take event) }
   @work(edit runs)
   if @clients.any((_, client) => client.has_output_to_send()) and not journal.sync() {
     for _, edit client in @clients {
@@ -73,21 +78,23 @@ fn Server.has_work(self, runs: Runs) -> Bool {
   })
 }
 
-fn Server.take_events(edit self) {
-  while @sockets.next() is some(event) {
-    match take event {
-      :accepted(socket, _) => {
-        if @sockets.add(@next_id, take socket) { @clients[@next_id] = Client {} }
-        @next_id += 1
-      }
-      // A client that's being closed is no longer among the clients.
-      :data(id, bytes) => if edit @clients.get(id) is some(client) { client.session.receive(bytes) }
-      :read_closed(id) => if edit @clients.get(id) is some(client) { client.session.end_input() }
-      :writable(id) => if edit @clients.get(id) is some(client) { client.is_backed_up = false }
-      :closed(id, _) => {
-        _ = @clients.swap_remove(id)
-        @watchers.swap_remove(id)
-      }
+spec fn is_close_of(event: conns.Event<Int>, id: Int) -> Bool {
+  event is :closed(closed, _) and closed == id
+}
+
+fn Server.take_event(edit self, take event: conns.Event<Int>) {
+  match take event {
+    :accepted(socket, _) => {
+      if @sockets.add(@next_id, take socket) { @clients[@next_id] = Client {} }
+      @next_id += 1
+    }
+    // A client that's being closed is no longer among the clients.
+    :data(id, bytes) => if edit @clients.get(id) is some(client) { client.session.receive(bytes) }
+    :read_closed(id) => if edit @clients.get(id) is some(client) { client.session.end_input() }
+    :writable(id) => if edit @clients.get(id) is some(client) { client.is_backed_up = false }
+    :closed(id, _) => {
+      _ = @clients.swap_remove(id)
+      @watchers.swap_remove(id)
     }
   }
 }
