@@ -38,9 +38,18 @@ A request is a line of words, and gets one `OK …` or `ERR …` line, in order.
 | `STATUS name` | Says where to resume: `OK STATUS name next STEP 3`, or `OK STATUS name next PEAK 3 5` inside a step |
 | `WATCH name step` | Sends the reports from that step on, and each new one as its step ends |
 
-**Choose a tolerance that's wider than the splitting you expect,** since a line counts as split when two or more peaks are within the tolerance of it. It also has to cover how far the three lowest lines move in one step.
+**Choose a tolerance that's wider than the splitting you expect,** since a line counts as split when two or more peaks are within the tolerance of it.
 
-**Keep each step's cell close to the last, and declare the first as closely.** If the highest line that you send has h² + k² + l² = N, the cell should move by under 1 part in 5N, which is 0.1% for N = 200. Any further, and the high lines can be matched to their neighbors. That gives a wrong cell with a small error, which later steps carry on from, and perhaps a false transition. Its usual sign is that many peaks are unassigned. A wider tolerance doesn't help, but leaving out the highest lines does.
+**The cell may move by up to 2% in a step,** or be that far from the declared one, if you send at least five of its lines. A step first *follows* the run's last cell: it matches the peaks from that cell, refines it, and matches again. It then searches for a better one. A cell *hits* a line when one of the peaks that it assigns to that line is within half the tolerance. Another refined cell within 2% of the last is taken if it hits:
+- at least five lines,
+- at least three lines for every four peaks, not counting repeated positions, and
+- more lines than the followed cell does.
+
+Of several, the one with the most hits is taken, and then the one with the smaller error. The report judges the peaks by it, with the whole tolerance, and the next step carries on from it.
+
+**The search has a limit.** It uses your peaks from the lowest upward, for as long as their h² + k² + l², by the last cell, add up to at most 2 million. That covers the lowest 1,000 lines of any centering, and within it every cell is tried. Past it, only the eight cells that best fit those lower peaks, and hit five lines among them, are tried on the whole step. So with very high lines alone, the followed cell may stand. The longest search takes about 0.2 s.
+
+**If no cell passes, the followed one stands, and can be wrong.** That can happen when over a quarter of the peaks are strays, the second peaks of split lines, or further off than half the tolerance. Following needs a tolerance that covers how far the three lowest lines move, and a move of under 1 part in 5N, where N is the highest line's h² + k² + l². The usual sign of a wrong cell is that many peaks are unassigned.
 
 | A report's line | What it says |
 |-|-|
@@ -71,34 +80,40 @@ Of every report that the server makes (src/report.stet):
 - A line is reported as split exactly when two or more peaks are assigned to it, and a transition is flagged exactly when a line is split.
 - There's a cell only if at least three peaks are assigned, and it's the fit of just those peaks. With three or more, there's none only if the fit's edge is outside 1 to 100 Å, or its edge or error is too large to write or isn't a number.
 
-Of the runs in memory (src/run.stet, src/runs.stet):
+Of the runs in memory (src/run.stet, src/runs.stet, src/moved.stet):
 - A new run, or a run's next step, peak or end, is accepted. So is a repeat, and everything else is refused. Neither a repeat nor a refusal changes anything.
 - The runs hold all that was accepted, and nothing else. A step ends with the very temperature and peaks that were accepted for it, and as many as its sender counted.
 - An entry leaves the other runs alone, and never changes a step that has ended.
-- Each step's `reference` is what comes of starting from the run's last cell, or else the declared one, and matching again from the refined cell, up to a limit. That the limit is seven times is only tested. A step with no cell is judged by that last cell itself.
+- A step's followed cell is what comes of starting from the run's last cell, or else the declared one, and matching again from the refined cell, up to a limit. That the limit is seven times is only tested. A step with no cell is judged by that last cell itself.
+- A step only takes another cell if it's refined, is within 2% of the last, and has the hits that are listed above. So it never gives up the followed cell for one that hits no more lines. If the search offers such a cell, it's taken. That the search finds one, and the best, is only tested.
 
 Of saving (src/journal.stet, src/server.stet):
 - An entry is added to a run only once the journal has taken it. One that's refused or repeated changes neither.
+- A step's end is journaled with the cell that the search offered it. A restart offers it the cell that it reads from the journal, and never searches.
 - No reply or report is sent until the journal has confirmed that all its entries are on disk, apart from `ERR down`.
+
+Of watchers (src/server.stet):
+- A round of the event loop only frees a watcher's place on the news that its socket has closed. That every watcher is given a place, and only 500 are, is only tested.
 
 The proofs stop at these places:
 - **Floating point.** Bragg's law, which predicts a position and says which lines are beside a peak, is only tested. So are the least-squares sums.
 - **Text.** The proofs begin after a request has been read, and end before a reply is worded.
 - **Restarts.** A record that can't be replayed is never passed off as replayed, but that a restart ends up with the same runs is only tested. Keeping what was synced is up to `server/wal` and the disk.
-- **Panics.** The proofs cover calls that return. That the analysis always does is only tested, though its search for h, k and l is tried on every line that a run can reach. A panic would stop the server.
+- **Panics.** The proofs cover calls that return. That the analysis and the search for a cell always do is only tested, though finding h, k and l is tried on every line that a run can reach. A panic would stop the server.
 
 ## What's only tested
 - Bragg's law, the choice of line, and the cell and its error, which are compared with plain searches.
 - That a cell that moves by under 1 part in 5N is followed, on exact patterns up to 140°.
+- That the search finds the best cell, compared with trying every edge on small steps. That it finds a cell within 2% from its lowest 5 to 1,000 lines, and from a noisy pattern with strays and missing lines.
 - Reading requests, and the wording of replies and the log. On drawn steps, a report's text is read back, checked against the rules, and compared with the report.
 - That what was confirmed or reported survives a crash, a power failure or a failing disk, in simulation, and that a journal that was damaged after a clean stop is refused.
-- That a journal from an earlier build still gives the same reports, on the nine small runs in src/golden/. A change to the analysis that none of those notices could still alter other past reports.
+- That a record reads back as it was saved, and that the journals of earlier builds still give the same reports, on the twelve runs in src/golden/. A change to the analysis, other than to the search, that none of those notices could still alter other past reports.
 - Resuming after a connection is cut at any byte, and clients that send at the same time.
 - That watchers get each step once and in order, compared with a model, and that one that stops reading holds nobody up. That a crowd of them can't keep the acquisition from connecting, and is owed little text at a time.
 - That a full disk or full memory refuses new entries and loses nothing.
-- The built program, through a noisy 200-step run, the largest steps, 500 watchers and a kill (test/run.py), with its memory full (test/memory.py), and beside 500 watchers that ask for the largest reports and don't read (test/watchers.py). These need Python.
+- The built program, through a noisy 200-step run, the largest steps, the longest searches, 500 watchers and a kill (test/run.py), with its memory full (test/memory.py), and beside 500 watchers that ask for the largest reports and don't read (test/watchers.py). These need Python.
 
 The ranges of names and numbers are checked at run time, as a request or a journal's record is read.
 
 ## Where things are
-In src/, **lattice**, **matching**, **refine** and **report** analyze a step. **run** and **runs** hold the state, and **journal** saves it. **protocol** and **session** handle one client's lines, and **server** is the event loop.
+In src/, **lattice**, **matching**, **refine** and **report** analyze a step. **moved** has the rule for taking another cell, which **search** and **sweep** look for. **run** and **runs** hold the state, and **journal** saves it. **protocol** and **session** handle one client's lines, and **server** is the event loop.

@@ -59,7 +59,7 @@ test "any scan can be analyzed" (setup: Setup, expected: Edge, scan: Scan) {
 }
 
 type LabCell = Angstroms where 3 <= it <= 25
-type Strain = Int where -100 <= it <= 100  // In hundredths of the most that README.md allows.
+type Strain = Int where -100 <= it <= 100  // In hundredths of the most that can be followed.
 
 // A dense pattern that moves further than this can be matched to the wrong lines.
 test "a whole pattern is followed if the cell moves by under 1 part in 5 times its highest line" (
