@@ -47,7 +47,7 @@ A request is a line of words, and gets one `OK …` or `ERR …` line, in order.
 
 Of several, the one with the most hits is taken, and then the one with the smaller error. The report judges the peaks by it, with the whole tolerance, and the next step carries on from it.
 
-**The search has a limit.** It uses your peaks from the lowest upward, for as long as their h² + k² + l², by the last cell, add up to at most 2 million. That covers the lowest 1,000 lines of any centering, and within it every cell is tried. Past it, only the eight cells that best fit those lower peaks, and hit five lines among them, are tried on the whole step. So with very high lines alone, the followed cell may stand. The longest search takes about 0.2 s.
+**The search has a limit.** It uses your peaks from the lowest upward, for as long as their h² + k² + l², by the last cell, add up to at most 2 million. That covers the lowest 1,000 lines of any centering, and within it every cell is tried. Past it, only the eight cells that best fit those lower peaks, and hit five lines among them, are tried on the whole step. So with very high lines alone, the followed cell may stand. The longest search takes about 0.2 s, and other clients wait for it.
 
 **If no cell passes, the followed one stands, and can be wrong.** That can happen when over a quarter of the peaks are strays, the second peaks of split lines, or further off than half the tolerance. Following needs a tolerance that covers how far the three lowest lines move, and a move of under 1 part in 5N, where N is the highest line's h² + k² + l². The usual sign of a wrong cell is that many peaks are unassigned.
 
