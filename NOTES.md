@@ -1,15 +1,18 @@
 # Notes
 
 ## Rules that must always hold
-1. Each peak is assigned to at most one reflection. The centering that I declared allows it, and its predicted position is within my tolerance of the peak.
+1. Each peak is assigned to at most one reflection. The centering that I declared allows it, and its predicted position is within my tolerance of the peak, as both are reported.
 2. No two peaks of one step share a reflection, unless I'm told that the line is split.
 3. I'm given a cell only when at least three peaks were assigned.
 4. A transition is flagged only at a step with a split line, and at every such step.
 5. Nothing that the server has confirmed or reported is lost or changed, even by a crash, a power failure or an upgrade. That goes for a wrong report too.
 6. Sending something again never counts it twice, and a step never ends with a peak missing.
 7. A watcher gets every step that it asked for, once and in order, and can't hold up the acquisition or keep it out.
-8. If my peaks are the phase's lowest five or more lines, exactly placed, and its cell is within 2% of the last, I get that cell and no transition. The exceptions are a tolerance under 0.001°, and one so wide that the followed cell hits as many lines.
+8. If my peaks, less those that known lines took and once corrected, are the phase's lowest five or more lines, exactly placed, and its cell is within 2% of the last, I get that cell and no transition. The exceptions are a tolerance under 0.001°, and one so wide that the followed cell hits as many lines.
 9. A step never gives up the followed cell for one that hits no more lines. README.md defines both words.
+10. A taken peak is never the sample's. A step's cell, splits and transition are just what its other peaks, once corrected, would give alone.
+11. A known line takes at most one peak, within its window, and no peak is taken twice.
+12. Declaring a line never changes a report that I've been given, even after a restart.
 
 ## Other rules that a user would notice
 - A line's position is predicted from the run's latest cell (at first, the declared one), and then from the step's own refined cell until that settles, unless the step takes another cell.
@@ -22,13 +25,16 @@
 - There's no sign-in, so anyone who can reach the port may add to any run and watch it. They can also fill the memory with runs, or keep the acquisition out with 600 connections that never ask to watch.
 - A peak that's in reach of two lines goes to the nearer, and to the lower one if it's exactly halfway. A peak at exactly the tolerance is assigned.
 - A line is named by its reflection with the largest h, so 221 is reported as 300.
-- A position that's repeated within a step is the same peak found twice, so the repeat is left unassigned.
-- Angles are rounded to 5 places, lengths to 6 and temperatures to 2. A peak's angle is between 0° and 180°, exclusive.
-- The fit weighs every peak's 2θ equally, and refines no zero offset or sample displacement.
+- A position that's repeated within a step is the same peak found twice, so the repeat is left unassigned. No known line takes it either. If a correction rounds two positions to one, the second counts as a repeat.
+- Angles and windows are rounded to 5 places, lengths and spacings to 6, and temperatures to 2. A peak's angle is between 0° and 180°, exclusive.
+- The fit weighs every peak's 2θ equally, and refines no zero offset or sample displacement. Only standard lines correct for a displacement.
+- A known line can't be changed or withdrawn. One that would be at exactly 180° is out of the wavelength's reach.
+- Known lines take peaks by their angles as sent, so a window has to cover the shift, even a holder's. A standard line that's out of reach still gives its steps a `SHIFT` or `NOSHIFT` line.
+- The limits of -1 and 1 apply to the rounded shift, which is also the one that corrects the peaks. With a correction added back, a predicted position can be outside 0° to 180°.
 - A fit outside 1 to 100 Å is reported as `NOCELL`. After a step with no cell, the next is matched from the last cell that there was.
 - The temperature may hold or fall, and a step may have no peaks.
 - The journal holds what was sent, and any other cell that a step took. Reports aren't saved, and a restart works them out again without searching. So the search may change, but to keep rule 5, any other change to the analysis may only apply to new steps, and the journal would have to say where it begins.
-- Once a step has taken another cell, a build from before the search won't start on that journal, and exits with 4.
+- Once a step has taken another cell, a build from before the search won't start on that journal, and exits with 4. Nor will a build from before known lines, once one has been declared.
 - A run is never removed. To start afresh, use a new data folder. Two million peaks take about 110 MB of memory and 80 MB of disk, and a restart with them takes a few seconds.
 - Memory counts as full at 70% of its limit, which is `STET_MEMORY`, or else the container's or the machine's. Even an `END` is then refused, but repeats, `STATUS` and `WATCH` are still answered.
 - A step is logged when it ends, before it's synced, so a power failure can lose a step that was logged but never confirmed. If standard error isn't read, lines are left out of the log, which then says how many.
