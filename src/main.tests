@@ -461,6 +461,64 @@ test "the lowest lines of any cell within 2% give that cell and no transition, f
   })
 }
 
+// ## Known lines
+
+const holder = "holder 1.2392 8 0.05"  // Corundum, beside ceria's 331.
+
+// Declares a run of ceria, and then its known lines.
+fn declare_ceria(name: Str, lines: [Str], tolerance: Str = "0.2") {
+  expect send("a", "RUN {name} F 5.4116 1.540598 {tolerance}\n") == "OK RUN {name}\n"
+  for i, line in lines {
+    expect send("a", "LINE {name} {i + 1} {line}\n") == "OK LINE {name} {i + 1}\n"
+  }
+}
+
+test "a known line is refused as a peak is, and a refusal changes nothing" {
+  with_server(() => {
+    declare_ceria("r", [holder])
+    refusals: List<(Str, Str)> = [
+      ("r 1 holder 1.2392 8 0.06", "conflict"),
+      ("r 1 standard 1.2392 8 0.05", "conflict"),
+      ("r 3 holder 1.2392 8 0.05", "out-of-order"),
+      ("other 1 holder 1.2392 8 0.05", "unknown-run"),
+      ("r 0 holder 1.2392 8 0.05", "invalid number"),
+      ("r 201 holder 1.2392 8 0.05", "invalid number"),
+      ("r 2 pan 1.2392 8 0.05", "invalid kind"),
+      ("r 2 holder 0.09 8 0.05", "invalid spacing"),
+      ("r 2 holder 1.2392 100.01 0.05", "invalid expansion"),
+      ("r 2 holder 1.2392 8 0", "invalid window"),
+      ("r 2 holder 1.2392 8 1.00001", "invalid window"),
+    ]
+    for (fields, reason) in refusals { expect send("a", "LINE {fields}\n") == "ERR {reason}\n" }
+    expect send("a", "LINE r 1 {holder}\nLINE r 2 holder 2.0854 8 0.05\nSTATUS r\n")
+      == "OK LINE r 1\nOK LINE r 2\nOK STATUS r next STEP 1\n"
+  })
+}
+
+test "whatever fails, a confirmed line is kept" {
+  with_server(() => {
+    _ = send("setup", "{declare_silicon}STEP si 1 25\n")
+    reply = simulate(() => send("a", "LINE si 1 {holder}\n"))
+    power_loss()
+    start([])
+    if reply.starts_with("OK") {
+      expect send("b", "LINE si 1 holder 2 8 1\n") == "ERR conflict\n"
+    }
+
+    expect send("b", "LINE si 1 {holder}\nSTATUS si\n")
+      == "OK LINE si 1\nOK STATUS si next PEAK 1 1\n"
+  })
+}
+
+test "a line that there's no room for isn't saved" {
+  with_server(() => {
+    declare_ceria("r", [holder])
+    if each(true, false) { set_disk_fault(:full) } else { runtime.simulate_memory_shortage(true) }
+    expect send("a", "LINE r 2 {holder}\nLINE r 1 {holder}\nLINE r 3 {holder}\n")
+      == "ERR full\nOK LINE r 1\nERR out-of-order\n"
+  })
+}
+
 // ## Several runs and watchers
 
 type Sample = first | second

@@ -1,4 +1,5 @@
 // Reads requests and words their replies. README.md describes the protocol.
+import ./known { Expansion, Kind, KnownLine, LineNumber, Millionths, Spacing, Window }
 import ./lattice { Centering, Reflection }
 import ./matching { Setup }
 import ./report { Report }
@@ -21,6 +22,9 @@ pub fn parse(line: [u8]) -> Request fails ParseError {
     ["STEP", name, step, temperature] => change(name, parse_begin(step, temperature))
     ["PEAK", name, step, number, angle] => change(name, parse_peak(step, number, angle))
     ["END", name, step, count] => change(name, parse_end(step, count))
+    ["LINE", name, number, kind, spacing, expansion, window] => {
+      change(name, parse_line(number, kind, spacing, expansion, window))
+    }
     ["STATUS", name] => :status(parse_name(name))
     ["WATCH", name, step] => :watch(parse_name(name), parse_step(step))
     else => fail :not_a_request
@@ -62,6 +66,15 @@ fn parse_end(step: Str, count: Str) -> Change {
   :end(parse_step(step), valid(PeakCount.of(whole(count, "count")), "count"))
 }
 
+fn parse_line(number: Str, kind: Str, spacing: Str, expansion: Str, window: Str) -> Change {
+  :line(valid(LineNumber.of(whole(number, "number")), "number"), KnownLine {
+    kind: valid(Kind.from_name(kind), "kind"),
+    spacing: valid(Spacing.of(decimal<Angstroms>(spacing, "spacing")), "spacing"),
+    expansion: valid(Expansion.of(decimal<Millionths>(expansion, "expansion")), "expansion"),
+    window: valid(Window.of(decimal<Degrees>(window, "window")), "window"),
+  })
+}
+
 fn whole(word: Str, field: Str) -> Int { valid(word.to_int(), field) }
 
 // Acquisition software tends to print every digit of a float, so extra places are rounded off.
@@ -81,6 +94,7 @@ pub fn confirmation(entry: Entry, run: Run) -> Text {
     :change(name, :peak(step, number, _)) => "OK PEAK {name} {step} {number}\n"
     :change(name, :end(step, _)) =>
       "OK END {name} {step}\n{report_lines(name, step, run.ended[step - 1])}"
+    :change(name, :line(number, _)) => "OK LINE {name} {number}\n"
   }
 }
 

@@ -27,6 +27,27 @@ expect invalid_field("PEAK si 1 1 0.000001") == "angle"
 expect invalid_field("END si 1 -1") == "count"
 expect parse("PEAK si 2 3 28.442139999") == :add(:change("si", :peak(2, 3, 28.44214)))
 
+test "a known line may be at either end of each range, once it's rounded" {
+  lowest = KnownLine { kind: :holder, spacing: 0.1, expansion: -100, window: 0.00001 }
+  highest = KnownLine { kind: :standard, spacing: 100, expansion: 100, window: 1 }
+  expect parse("LINE si 1 holder 0.1 -100.004 0.00001") == :add(:change("si", :line(1, lowest)))
+  expect parse("LINE si 200 standard 100 100.004 1") == :add(:change("si", :line(200, highest)))
+}
+
+test "a known line's field is refused by its name" {
+  bad = each("-100.01", "201", "1e300", "nan", "inf", "5,4", "x")
+  expect invalid_field("LINE si {bad} holder 1.2 8 0.05") == "number"
+  expect invalid_field("LINE si 1 {bad} 1.2 8 0.05") == "kind"
+  expect invalid_field("LINE si 1 holder {bad} 8 0.05") == "spacing"
+  expect invalid_field("LINE si 1 holder 1.2 {bad} 0.05") == "expansion"
+  expect invalid_field("LINE si 1 holder 1.2 8 {bad}") == "window"
+}
+
+expect invalid_field("LINE a/b 1 holder 1.2 8 0.05") == "name"
+expect invalid_field("LINE si 1 holder 100.000001 8 0.05") == "spacing"
+expect invalid_field("LINE si 1 holder 1.2 8 0.000001") == "window"
+expect parse("LINE si 1 holder 1.2 8") fails :not_a_request
+
 // ## What a client reads
 // The rules are proved of a Report, but a client only has its text.
 

@@ -1,5 +1,6 @@
-// One heating run, and the rules for adding to it. Steps and their peaks are numbered from 1, so
-// that whatever is sent twice is recognized, and whatever is skipped is noticed.
+// One heating run, and the rules for adding to it. Steps, their peaks and known lines are numbered
+// from 1, so that whatever is sent twice is recognized, and whatever is skipped is noticed.
+import ./known { KnownLine, LineNumber }
 import ./matching { Setup }
 import ./moved
 import ./report { Report, Scan }
@@ -18,6 +19,7 @@ pub type Change =
   | begin(step: StepNumber, temperature: Temperature)
   | peak(step: StepNumber, number: PeakNumber, angle: Angle)
   | end(step: StepNumber, count: PeakCount)
+  | line(number: LineNumber, line: KnownLine)
 
 pub table Refusal | word: Str {
   unknown_run     | "unknown-run"
@@ -27,6 +29,7 @@ pub table Refusal | word: Str {
 
 pub type Run {
   pub readonly declaration: Declaration,
+  pub readonly known_lines: List<KnownLine> = [],
   pub readonly ended: List<Report> = [],
   pub readonly open: Scan? = none,  // The step after those that have ended, if it has begun.
   latest_edge: Edge,                // From the last step that had a cell, or else as declared.
@@ -47,6 +50,7 @@ spec fn last_edge(declaration: Declaration, reports: [Report]) -> Edge {
 
 pub fn Run.new(declaration: Declaration) -> Run {
   claim result.declaration == declaration and result.ended.is_empty() and result.open is none
+  claim result.known_lines.is_empty()
 
   Run { declaration, latest_edge: declaration.cell }
 }
@@ -56,25 +60,20 @@ pub fn Run.scan(self, step: StepNumber) -> read Scan? {
 }
 
 // Whether the run has just what a change says: that temperature for the step, that angle in that
-// place, or the step ended with that many peaks.
+// place, the step ended with that many peaks, or that known line under that number.
 pub spec fn Run.holds(self, change: Change) -> Bool {
-  (:begin(step, _) | :peak(step, _, _) | :end(step, _)) = change
-  if step <= @ended.size {
-    agrees(@ended[step - 1].scan, change)
-  } else {
-    step == @ended.size + 1
-      and change is not :end(_, _)
-      and @open is some(scan)
-      and agrees(scan, change)
+  match change {
+    :begin(step, temperature) => @held_scan(step) is some(scan) and scan.temperature == temperature
+    :peak(step, number, angle) =>
+      @held_scan(step) is some(scan) and scan.peaks.get(number - 1) == angle
+    :end(step, count) => step <= @ended.size and @ended[step - 1].scan.peaks.size == count
+    :line(number, line) => @known_lines.get(number - 1) == line
   }
 }
 
-spec fn agrees(scan: Scan, change: Change) -> Bool {
-  match change {
-    :begin(_, temperature) => scan.temperature == temperature
-    :peak(_, number, angle) => number <= scan.peaks.size and scan.peaks[number - 1] == angle
-    :end(_, count) => scan.peaks.size == count
-  }
+spec fn Run.held_scan(self, step: StepNumber) -> Scan? {
+  if step <= @ended.size { return @ended[step - 1].scan }
+  if step == @ended.size + 1 { @open } else { none }
 }
 
 // Whether a change carries on from where the run has got to.
@@ -85,6 +84,7 @@ pub spec fn Run.awaits(self, change: Change) -> Bool {
       step == @ended.size + 1 and @open is some(scan) and number == scan.peaks.size + 1
     :end(step, count) =>
       step == @ended.size + 1 and @open is some(scan) and count == scan.peaks.size
+    :line(number, _) => number == @known_lines.size + 1
   }
 }
 
@@ -121,6 +121,15 @@ pub fn Run.is_new(self, change: Change) -> Bool fails Refusal {
       if count != scan.peaks.size { fail :conflict }
       is_open
     }
+    :line(number, line) => {
+      if @known_lines.get(number - 1) is some(declared) {
+        if declared != line { fail :conflict }
+        return false
+      }
+
+      if number != @known_lines.size + 1 { fail :out_of_order }
+      true
+    }
   }
 }
 
@@ -145,7 +154,8 @@ pub fn Run.add(edit self, change: Change, moved_to: Edge? = none) {
     @holds(other) == ((old self).holds(other) or (succeeds and other == change))
   }
 
-  // A step begins empty, grows by one peak at a time, and ends as it stands.
+  // A step begins empty, grows by one peak at a time, and ends as it stands. A known line leaves
+  // every step as it is.
   claim if (old self).awaits(change) {
     match change {
       :begin(_, temperature) => @ended == old @ended and @open == Scan { temperature }
@@ -155,6 +165,7 @@ pub fn Run.add(edit self, change: Change, moved_to: Edge? = none) {
         and after.temperature == before.temperature
         and after.peaks == before.peaks + [angle]
       :end(step, _) => @ended.size == step and old @open == @ended[step - 1].scan and @open is none
+      :line(_, _) => @ended == old @ended and @open == old @open
     }
   }
 
@@ -190,5 +201,6 @@ pub fn Run.add(edit self, change: Change, moved_to: Edge? = none) {
       if findings.cell is some(cell) { @latest_edge = cell.edge }
       @ended.push(findings)
     }
+    :line(_, line) => @known_lines.push(line)
   }
 }
