@@ -44,7 +44,11 @@ spec fn is_next_to(centering: Centering, floor: Int, line: Int) -> Bool {
 
 // Bragg's law. Returns none for a line that this wavelength can't reach.
 pub fn predicted_angle(wavelength: Wavelength, cell: Edge, line: Int) -> Angle? {
-  sine = F64(wavelength) * F64(line).sqrt() / (2.0 * F64(cell))
+  angle_of_sine(F64(wavelength) * F64(line).sqrt() / (2.0 * F64(cell)))
+}
+
+// The position that has this sin θ, if there is one.
+pub fn angle_of_sine(sine: F64) -> Angle? {
   if sine >= 1.0 { return none }
   Angle.of(try Degrees.from_float(2.0 * sine.asin().to_degrees(), :half_even))
 }
