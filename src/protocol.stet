@@ -1,4 +1,5 @@
 // Reads requests and words their replies. README.md describes the protocol.
+import ./findings { Findings }
 import ./known { Expansion, Kind, KnownLine, LineNumber, Millionths, Spacing, Window }
 import ./lattice { Centering, Reflection }
 import ./matching { Setup }
@@ -105,40 +106,43 @@ pub fn status(name: Name, run: Run) -> Text {
   "OK STATUS {name} next PEAK {step} {scan.peaks.size + 1}\n"
 }
 
-pub fn report_lines(name: Name, step: Int, report: Report) -> Text {
-  List.filled_by(line_count(report), at => report_line(name, step, report, at)).join("")
+pub fn report_lines(name: Name, step: Int, found: Findings) -> Text {
+  List.filled_by(line_count(found), at => report_line(name, step, found, at)).join("")
 }
 
 // A report has a heading, its peaks, its cell, its split lines, perhaps a transition, and an end.
-pub fn line_count(report: Report) -> Int {
-  report.scan.peaks.size + report.split_lines.size + if report.is_transition() { 4 } else { 3 }
+pub fn line_count(found: Findings) -> Int {
+  report = found.sample
+  found.sent().peaks.size + report.split_lines.size + if report.is_transition() { 4 } else { 3 }
 }
 
 // One line of a report, counted from 0, so that a long one can be sent a little at a time.
-pub fn report_line(name: Name, step: Int, report: Report, at: Int) -> Text {
-  require 0 <= at < line_count(report)
+pub fn report_line(name: Name, step: Int, found: Findings, at: Int) -> Text {
+  require 0 <= at < line_count(found)
 
-  cell_at = report.scan.peaks.size + 1
+  report = found.sample
+  cell_at = found.sent().peaks.size + 1
   if at == 0 {
     "REPORT {name} {step} {report.scan.temperature} {report.reference}\n"
   } else if at < cell_at {
-    peak_line(report, at)
+    peak_line(found, at)
   } else if at == cell_at {
     cell_line(report)
   } else if report.split_lines.get(at - cell_at - 1) is some(line) {
-    "SPLIT {describe_split(report, line)}\n"
-  } else if at < line_count(report) - 1 {
+    "SPLIT {describe_split(found, line)}\n"
+  } else if at < line_count(found) - 1 {
     "TRANSITION {report.scan.temperature}\n"
   } else {
     "DONE {name} {step}\n"
   }
 }
 
-fn peak_line(report: Report, number: Int) -> Text {
-  angle = report.scan.peaks[number - 1]
-  match report.assignments[number - 1] {
-    some(found) => "ASSIGNED {number} {angle} {indices(found.reflection)} {found.predicted}\n"
-    none => "UNASSIGNED {number} {angle}\n"
+fn peak_line(found: Findings, number: Int) -> Text {
+  angle = found.sent().peaks[number - 1]
+  match found.verdict(number - 1) {
+    :known(taker) => "KNOWN {number} {angle} {taker.number} {taker.position}\n"
+    :assigned(hkl, predicted) => "ASSIGNED {number} {angle} {indices(hkl)} {predicted}\n"
+    :unassigned => "UNASSIGNED {number} {angle}\n"
   }
 }
 
@@ -150,10 +154,10 @@ fn cell_line(report: Report) -> Text {
 }
 
 // The line's indices, and then the numbers of its peaks.
-fn describe_split(report: Report, line: Int) -> Text {
-  peaks = report.peaks_on(line)
-  first = report.assignments[peaks[0]] else panic("a peak on a line is assigned")
-  "{indices(first.reflection)} {peaks.map(i => "{i + 1}").join(" ")}"
+fn describe_split(found: Findings, line: Int) -> Text {
+  peaks = found.sample.peaks_on(line)
+  first = found.sample.assignments[peaks[0]] else panic("a peak on a line is assigned")
+  "{indices(first.reflection)} {peaks.map(i => "{found.peak_number(i)}").join(" ")}"
 }
 
 fn indices(reflection: Reflection) -> Text { "{reflection.h} {reflection.k} {reflection.l}" }

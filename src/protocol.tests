@@ -217,9 +217,10 @@ test "the lines that are sent keep the rules, and say what the report says" (
   drawn: List<DrawnPeak>,
 ) {
   peaks = drawn.filter_map(peak => place(peak, setup, cell))
-  found = report.analyze(setup, cell, report.Scan { temperature, peaks })
+  scan = report.Scan { temperature, peaks }
+  found = findings.conclude(setup, [], cell, scan, none)
   printed = read_report(report_lines("si", 7, found))
   check_rules(setup, printed)
   check_cell(setup.wavelength, printed)
-  check_says_the_same(printed, found)
+  check_says_the_same(printed, report.analyze(setup, cell, scan))
 }

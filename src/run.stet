@@ -1,9 +1,10 @@
 // One heating run, and the rules for adding to it. Steps, their peaks and known lines are numbered
 // from 1, so that whatever is sent twice is recognized, and whatever is skipped is noticed.
+import ./findings { Findings }
 import ./known { KnownLine, LineNumber }
 import ./matching { Setup }
 import ./moved
-import ./report { Report, Scan }
+import ./report { Scan }
 import ./search
 import ./units { Angle, Edge, Temperature }
 
@@ -30,22 +31,22 @@ pub table Refusal | word: Str {
 pub type Run {
   pub readonly declaration: Declaration,
   pub readonly known_lines: List<KnownLine> = [],
-  pub readonly ended: List<Report> = [],
+  pub readonly ended: List<Findings> = [],
   pub readonly open: Scan? = none,  // The step after those that have ended, if it has begun.
   latest_edge: Edge,                // From the last step that had a cell, or else as declared.
 }
   // Every step was judged by the centering, wavelength and tolerance that were declared.
-  claim every each in @ended { each.setup == @declaration.setup }
+  claim every each in @ended { each.sample.setup == @declaration.setup }
   // Every step was matched starting from the last cell that the run had before it, unless another
   // cell could replace that answer.
   claim every i, each in @ended {
-    moved.is_judged_from(each, last_edge(@declaration, @ended[..i]))
+    moved.is_judged_from(each.sample, last_edge(@declaration, @ended[..i]))
   }
   claim @latest_edge == last_edge(@declaration, @ended)
 
-spec fn last_edge(declaration: Declaration, reports: [Report]) -> Edge {
-  last = reports.last() else return declaration.cell
-  last.cell?.edge else last_edge(declaration, reports[..reports.size - 1])
+spec fn last_edge(declaration: Declaration, steps: [Findings]) -> Edge {
+  last = steps.last() else return declaration.cell
+  last.sample.cell?.edge else last_edge(declaration, steps[..steps.size - 1])
 }
 
 pub fn Run.new(declaration: Declaration) -> Run {
@@ -56,7 +57,7 @@ pub fn Run.new(declaration: Declaration) -> Run {
 }
 
 pub fn Run.scan(self, step: StepNumber) -> read Scan? {
-  if step == @ended.size + 1 { @open } else { @ended.get(step - 1)?.scan }
+  if step == @ended.size + 1 { @open } else { (try @ended.get(step - 1)).sent() }
 }
 
 // Whether the run has just what a change says: that temperature for the step, that angle in that
@@ -66,13 +67,13 @@ pub spec fn Run.holds(self, change: Change) -> Bool {
     :begin(step, temperature) => @held_scan(step) is some(scan) and scan.temperature == temperature
     :peak(step, number, angle) =>
       @held_scan(step) is some(scan) and scan.peaks.get(number - 1) == angle
-    :end(step, count) => step <= @ended.size and @ended[step - 1].scan.peaks.size == count
+    :end(step, count) => step <= @ended.size and @ended[step - 1].sent().peaks.size == count
     :line(number, line) => @known_lines.get(number - 1) == line
   }
 }
 
 spec fn Run.held_scan(self, step: StepNumber) -> Scan? {
-  if step <= @ended.size { return @ended[step - 1].scan }
+  if step <= @ended.size { return @ended[step - 1].sent() }
   if step == @ended.size + 1 { @open } else { none }
 }
 
@@ -135,7 +136,8 @@ pub fn Run.is_new(self, change: Change) -> Bool fails Refusal {
 
 // The cell that the open step has moved to, if it were to end now.
 pub fn Run.find_moved_cell(self) -> Edge? {
-  search.find_moved_cell(@declaration.setup, @latest_edge, try @open)
+  setup = @declaration.setup
+  search.find_moved_cell(setup, @latest_edge, findings.sample_scan(setup, @known_lines, try @open))
 }
 
 // Makes a change, unless the run already has it. `moved_to` only matters to a step's end.
@@ -164,14 +166,16 @@ pub fn Run.add(edit self, change: Change, moved_to: Edge? = none) {
         and @open is some(after)
         and after.temperature == before.temperature
         and after.peaks == before.peaks + [angle]
-      :end(step, _) => @ended.size == step and old @open == @ended[step - 1].scan and @open is none
+      :end(step, _) =>
+        @ended.size == step and old @open == @ended[step - 1].sent() and @open is none
       :line(_, _) => @ended == old @ended and @open == old @open
     }
   }
 
   // Its report depends only on the run so far and `moved_to`, so a restart gives the same one.
   claim if (old self).awaits(change) and change is :end(step, _) and old @open is some(scan) {
-    @ended[step - 1] == moved.conclude(@declaration.setup, old @latest_edge, scan, moved_to)
+    @ended[step - 1]
+      == findings.conclude(@declaration.setup, @known_lines, old @latest_edge, scan, moved_to)
   }
 
   // A peak that's accepted is in the place that its sender gave, and so can't be counted twice.
@@ -185,7 +189,7 @@ pub fn Run.add(edit self, change: Change, moved_to: Edge? = none) {
 
   // A step ends with just as many peaks as its sender counted.
   claim if succeeds and change is :end(step, count) {
-    step <= @ended.size and @ended[step - 1].scan.peaks.size == count
+    step <= @ended.size and @ended[step - 1].sent().peaks.size == count
   }
 
   if not @is_new(change) { return }
@@ -197,9 +201,9 @@ pub fn Run.add(edit self, change: Change, moved_to: Edge? = none) {
     }
     :end(_, _) => {
       scan = @open.take() else panic("only the open step can end")
-      findings = moved.conclude(@declaration.setup, @latest_edge, scan, moved_to)
-      if findings.cell is some(cell) { @latest_edge = cell.edge }
-      @ended.push(findings)
+      found = findings.conclude(@declaration.setup, @known_lines, @latest_edge, scan, moved_to)
+      if found.sample.cell is some(cell) { @latest_edge = cell.edge }
+      @ended.push(found)
     }
     :line(_, line) => @known_lines.push(line)
   }

@@ -1,8 +1,8 @@
 // One client's conversation: the bytes that it has sent, and the text that it's owed. Nothing here
 // waits or touches a socket.
+import ./findings { Findings }
 import ./journal
 import ./protocol { Request }
-import ./report { Report }
 import ./run { Refusal, StepNumber }
 import ./runs { Name, Runs }
 import ./step_log
@@ -15,13 +15,13 @@ const output_batch_size = 64 << 10
 // A watcher only has a place in the run, so it can fall any way behind without a queue growing.
 data Watch { name: Name, next_step: StepNumber, lines_done: Size = 0 }
 
-fn Watch.next_report(self, runs: Runs) -> read Report? {
+fn Watch.next_report(self, runs: Runs) -> read Findings? {
   run = runs.get(@name) catch _ { panic("a run is never removed") }
   run.ended.get(@next_step - 1)
 }
 
 // Moves on by one line of `report`, which is its next, and returns that line.
-fn Watch.take_line(edit self, report: Report) -> Text {
+fn Watch.take_line(edit self, report: Findings) -> Text {
   line = protocol.report_line(@name, @next_step, report, @lines_done)
   @lines_done += 1
   if @lines_done == protocol.line_count(report) {

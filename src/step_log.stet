@@ -1,15 +1,16 @@
 // Tells the operator's log what each step showed.
 import logging
-import ./report { Report }
+import ./findings { Findings }
 
-pub fn write(name: Str, step: Int, report: Report) {
+pub fn write(name: Str, step: Int, found: Findings) {
+  report = found.sample
   fields: List<(LogLine, LogLine)> = [
     ("run", "{name}"),
     ("step", "{step}"),
     ("celsius", "{report.scan.temperature}"),
   ]
   with Log = logging.ExtraFields { fields } {
-    for i in 0..report.scan.peaks.size { write_peak(report, i) }
+    for i in 0..found.sent().peaks.size { write_peak(found, i) }
 
     assigned = report.assigned_count()
     match report.cell {
@@ -27,13 +28,19 @@ pub fn write(name: Str, step: Int, report: Report) {
   }
 }
 
-fn write_peak(report: Report, i: Size) {
-  angle = report.scan.peaks[i]
-  found = report.assignments[i] else return logging.info("peak unassigned", [("angle", "{angle}")])
-  hkl = found.reflection
-  logging.info("peak assigned", [
-    ("angle", "{angle}"),
-    ("hkl", "{hkl.h},{hkl.k},{hkl.l}"),
-    ("predicted", "{found.predicted}"),
-  ])
+fn write_peak(found: Findings, i: Size) {
+  angle = found.sent().peaks[i]
+  match found.verdict(i) {
+    :known(taker) => logging.info("peak taken", [
+      ("angle", "{angle}"),
+      ("line", "{taker.number}"),
+      ("position", "{taker.position}"),
+    ])
+    :assigned(hkl, predicted) => logging.info("peak assigned", [
+      ("angle", "{angle}"),
+      ("hkl", "{hkl.h},{hkl.k},{hkl.l}"),
+      ("predicted", "{predicted}"),
+    ])
+    :unassigned => logging.info("peak unassigned", [("angle", "{angle}")])
+  }
 }

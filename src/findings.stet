@@ -1,0 +1,68 @@
+// All that's reported of a step: the analysis of the sample's peaks, and what became of the others.
+import ./known { KnownLine, Taker }
+import ./lattice { Reflection }
+import ./matching { Setup }
+import ./moved
+import ./report { Report, Scan }
+import ./screening { Role, Screening }
+import ./units { Degrees, Edge }
+
+pub type Findings {
+  pub readonly sample: Report,
+  screened: Screening?,  // With no known lines there's none, so the peaks are only held once.
+}
+
+// The peaks that a step's sample is judged by.
+pub fn sample_scan(setup: Setup, lines: [KnownLine], sent: Scan) -> Scan {
+  if lines.is_empty() {
+    sent
+  } else {
+    screening.screen(setup.wavelength, lines, sent).sample_scan()
+  }
+}
+
+// `last` is the run's last cell, and `moved_to` is the one that a search found.
+pub fn conclude(
+  setup: Setup,
+  lines: [KnownLine],
+  last: Edge,
+  sent: Scan,
+  moved_to: Edge?,
+) -> Findings {
+  if lines.is_empty() {
+    return Findings { sample: moved.conclude(setup, last, sent, moved_to), screened: none }
+  }
+
+  screened = screening.screen(setup.wavelength, lines, sent)
+  Findings { sample: moved.conclude(setup, last, screened.sample_scan(), moved_to), screened }
+}
+
+pub fn Findings.sent(self) -> read Scan {
+  if @screened is some(screened) { screened.sent } else { @sample.scan }
+}
+
+fn Findings.role(self, peak: Size) -> Role {
+  screened = @screened else return :sample(peak, @sample.scan.peaks[peak])
+  screened.roles[peak]
+}
+
+pub type Verdict = known(Taker) | assigned(Reflection, predicted: Degrees) | unassigned
+
+// What became of the peak that's at this place among those that were sent.
+pub fn Findings.verdict(self, peak: Size) -> Verdict {
+  match @role(peak) {
+    :taken(taker) => :known(taker)
+    :sample(place, _) => {
+      found = @sample.assignments[place] else return :unassigned
+      :assigned(found.reflection, found.predicted)
+    }
+    :unusable => :unassigned
+  }
+}
+
+// The number that one of the sample's peaks was sent with.
+pub fn Findings.peak_number(self, place: Size) -> Int {
+  screened = @screened else return place + 1
+  peak = screened.roles.find_where(role => role is :sample(own, _) and own == place)
+  1 + (peak else panic("each of the sample's peaks was sent"))
+}
