@@ -5,6 +5,7 @@ import ./matching { Setup }
 import ./moved
 import ./report { Report, Scan }
 import ./screening { Role, Screening }
+import ./shift { Shift }
 import ./units { Degrees, Edge }
 
 pub type Findings {
@@ -41,20 +42,24 @@ pub fn Findings.sent(self) -> read Scan {
   if @screened is some(screened) { screened.sent } else { @sample.scan }
 }
 
+// There's none if the step had no standard line.
+pub fn Findings.shift(self) -> Shift? { (try @screened).shift }
+
 fn Findings.role(self, peak: Size) -> Role {
   screened = @screened else return :sample(peak, @sample.scan.peaks[peak])
   screened.roles[peak]
 }
 
+// `predicted` has the peak's correction added back, so it can be compared with the angle as sent.
 pub type Verdict = known(Taker) | assigned(Reflection, predicted: Degrees) | unassigned
 
 // What became of the peak that's at this place among those that were sent.
 pub fn Findings.verdict(self, peak: Size) -> Verdict {
   match @role(peak) {
     :taken(taker) => :known(taker)
-    :sample(place, _) => {
+    :sample(place, corrected) => {
       found = @sample.assignments[place] else return :unassigned
-      :assigned(found.reflection, found.predicted)
+      :assigned(found.reflection, found.predicted + (@sent().peaks[peak] - corrected))
     }
     :unusable => :unassigned
   }

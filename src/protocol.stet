@@ -6,6 +6,7 @@ import ./matching { Setup }
 import ./report { Report }
 import ./run { Change, Declaration, PeakCount, PeakNumber, Run, StepNumber }
 import ./runs { Entry, Name }
+import ./shift { Shift }
 import ./units { Angle, Angstroms, Celsius, Degrees, Edge, Temperature, Tolerance, Wavelength }
 
 // ## Requests
@@ -110,10 +111,15 @@ pub fn report_lines(name: Name, step: Int, found: Findings) -> Text {
   List.filled_by(line_count(found), at => report_line(name, step, found, at)).join("")
 }
 
-// A report has a heading, its peaks, its cell, its split lines, perhaps a transition, and an end.
+// A report has a heading, its peaks, perhaps a shift, its cell, its split lines, perhaps a
+// transition, and an end.
 pub fn line_count(found: Findings) -> Int {
   report = found.sample
-  found.sent().peaks.size + report.split_lines.size + if report.is_transition() { 4 } else { 3 }
+  lines_before_cell(found) + report.split_lines.size + if report.is_transition() { 3 } else { 2 }
+}
+
+fn lines_before_cell(found: Findings) -> Int {
+  found.sent().peaks.size + if found.shift() is none { 1 } else { 2 }
 }
 
 // One line of a report, counted from 0, so that a long one can be sent a little at a time.
@@ -121,11 +127,13 @@ pub fn report_line(name: Name, step: Int, found: Findings, at: Int) -> Text {
   require 0 <= at < line_count(found)
 
   report = found.sample
-  cell_at = found.sent().peaks.size + 1
+  cell_at = lines_before_cell(found)
   if at == 0 {
     "REPORT {name} {step} {report.scan.temperature} {report.reference}\n"
-  } else if at < cell_at {
+  } else if at <= found.sent().peaks.size {
     peak_line(found, at)
+  } else if at < cell_at and found.shift() is some(measured) {
+    shift_line(measured)
   } else if at == cell_at {
     cell_line(report)
   } else if report.split_lines.get(at - cell_at - 1) is some(line) {
@@ -143,6 +151,13 @@ fn peak_line(found: Findings, number: Int) -> Text {
     :known(taker) => "KNOWN {number} {angle} {taker.number} {taker.position}\n"
     :assigned(hkl, predicted) => "ASSIGNED {number} {angle} {indices(hkl)} {predicted}\n"
     :unassigned => "UNASSIGNED {number} {angle}\n"
+  }
+}
+
+fn shift_line(measured: Shift) -> Text {
+  match measured.degrees {
+    some(degrees) => "SHIFT {degrees} {measured.peak_count}\n"
+    none => "NOSHIFT {measured.peak_count}\n"
   }
 }
 

@@ -1,34 +1,38 @@
-// Parts a step's peaks into those that known lines take, and those that are left to the sample.
+// Parts a step's peaks into those that known lines take, and those that are left to the sample,
+// which are corrected by the standards' shift.
 import ./known { KnownLine, Taker }
 import ./report { Scan }
+import ./shift { Shift }
 import ./units { Angle, Wavelength }
 
 pub type Role =
   | taken(Taker)
-  | sample(place: Size, angle: Angle)  // With its place among the sample's peaks.
-  | unusable                           // It's a repeat.
+  | sample(place: Size, corrected: Angle)  // With its place among the sample's peaks.
+  | unusable                               // It's a repeat, or is out of range once corrected.
 
 pub type Screening {
   pub readonly sent: Scan,
   pub readonly roles: List<Role>,  // One for each peak that was sent.
+  pub readonly shift: Shift?,
 }
 
 pub fn screen(wavelength: Wavelength, lines: [KnownLine], sent: Scan) -> Screening {
   takers = known.take_peaks(wavelength, lines, sent)
+  measured = shift.measure(lines, sent.peaks, takers)
   var roles = List<Role>(), sample_size = 0
   for i, angle in sent.peaks {
     if takers[i] is some(taker) {
       roles.push(:taken(taker))
-    } else if not sent.peaks[..i].has(angle) {
-      roles.push(:sample(sample_size, angle))
+    } else if not sent.peaks[..i].has(angle) and shift.correct(angle, measured) is some(corrected) {
+      roles.push(:sample(sample_size, corrected))
       sample_size += 1
     } else {
-      // The analysis couldn't tell that this is a repeat, if the first had been taken.
+      // The analysis couldn't tell a repeat from a new peak, if the first had been taken.
       roles.push(:unusable)
     }
   }
 
-  Screening { sent, roles }
+  Screening { sent, roles, shift: measured }
 }
 
 // All that the analysis gets to see.

@@ -1,6 +1,7 @@
 // Tells the operator's log what each step showed.
 import logging
 import ./findings { Findings }
+import ./shift { Shift }
 
 pub fn write(name: Str, step: Int, found: Findings) {
   report = found.sample
@@ -11,6 +12,7 @@ pub fn write(name: Str, step: Int, found: Findings) {
   ]
   with Log = logging.ExtraFields { fields } {
     for i in 0..found.sent().peaks.size { write_peak(found, i) }
+    if found.shift() is some(measured) { write_shift(measured) }
 
     assigned = report.assigned_count()
     match report.cell {
@@ -42,5 +44,13 @@ fn write_peak(found: Findings, i: Size) {
       ("predicted", "{predicted}"),
     ])
     :unassigned => logging.info("peak unassigned", [("angle", "{angle}")])
+  }
+}
+
+fn write_shift(measured: Shift) {
+  count = measured.peak_count
+  match measured.degrees {
+    some(degrees) => logging.info("shift measured", [("shift", "{degrees}"), ("peaks", "{count}")])
+    none => logging.warn("no shift", [("peaks", "{count}")])
   }
 }

@@ -1,0 +1,47 @@
+// A sample that's off the diffractometer's axis has each peak displaced by s cos θ. The peaks that
+// standard lines took say what s is.
+import ./known { KnownLine, Taker }
+import ./matching
+import ./units { Angle, Degrees }
+
+// `degrees` is none if there were too few peaks, or if it's too large to trust.
+pub data Shift { degrees: Degrees?, peak_count: Size }
+
+// A standard's peak, and where it should have been.
+data Sighting { angle: Angle, position: Angle }
+
+// Returns none if none of the lines is a standard.
+pub fn measure(lines: [KnownLine], peaks: [Angle], takers: [Taker?]) -> Shift? {
+  require takers.size == peaks.size
+
+  if not lines.any(line => line.kind is :standard) { return none }
+  var sightings = List<Sighting>()
+  for i, each in takers {
+    if each is some(taker) and lines[taker.number - 1].kind is :standard {
+      sightings.push(Sighting { angle: peaks[i], position: taker.position })
+    }
+  }
+
+  Shift { degrees: fit(sightings), peak_count: sightings.size }
+}
+
+fn fit(sightings: [Sighting]) -> Degrees? {
+  if sightings.size < 2 { return none }
+  degrees = least_squares(sightings)
+  if degrees.abs() <= 1 { degrees } else { none }
+}
+
+fn least_squares(sightings: [Sighting]) -> Degrees {
+  moment = sightings.sum(each => F64(each.angle - each.position) * cosine(each.angle))
+  weight = sightings.sum(each => cosine(each.angle).powi(2))
+  Degrees.from_float(moment / weight, :half_even) else panic("an angle is under 180°")
+}
+
+// Returns none if the correction puts the angle out of range.
+pub fn correct(angle: Angle, shift: Shift?) -> Angle? {
+  degrees = (shift else return angle).degrees else return angle
+  corrected = Degrees.from_float(F64(angle) - F64(degrees) * cosine(angle), :half_even)
+  Angle.of(corrected else panic("the shift is bounded"))
+}
+
+fn cosine(angle: Angle) -> F64 { matching.theta(angle).cos() }
