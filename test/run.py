@@ -1,6 +1,6 @@
 #!/usr/bin/env python3
 """Runs the built server on real sockets and a real disk: a whole heating run, which is checked
-against the rules from outside, and then the largest steps, many watchers and a kill."""
+against the rules from outside, and then the largest steps, known lines, many watchers and a kill."""
 import math
 import os
 import random
@@ -123,6 +123,16 @@ def largest_steps(count):
     return found
 
 
+def timed_step(name, angles):
+    """Sends a run's first step, and checks how long its end takes."""
+    *peaks, end = step(name, 1, 25, angles).splitlines(keepends=True)
+    talk("".join(peaks))
+    began = time.monotonic()
+    found = reports(talk(end))
+    assert time.monotonic() - began < 1
+    return found
+
+
 def longest_searches():
     """The lowest 1,000 lines of a cell that has moved, and then the most lines that are swept."""
     def without_fours(line):
@@ -139,13 +149,45 @@ def longest_searches():
         ("dense", "P", [angle(50, rng.uniform(1900, 2100)) for _ in range(1000)]),
     ]:
         talk(f"RUN {name} {centering} 50 {COPPER} 0.001\n")
-        *peaks, end = step(name, 1, 25, angles).splitlines(keepends=True)
-        talk("".join(peaks))
-        began = time.monotonic()
-        found += reports(talk(end))
-        assert time.monotonic() - began < 1
+        found += timed_step(name, angles)
     check_rules(found[0], COPPER, 0.001)
     assert found[0]["CELL"] == [["49.000000", "0.000000", "1000"]]
+    return found
+
+
+def rising_stage():
+    """Ceria is heated in corundum, with platinum, on a stage that rises until it shifts by 0.1°."""
+    rng = random.Random(4)
+    known = [("holder", 1.2392, 8), ("standard", 2.2653, 9), ("standard", 1.9618, 9), ("standard", 1.3872, 9)]
+    requests = f"RUN ceria F 5.4116 {COPPER} 0.2\n" + "".join(
+        f"LINE ceria {i} {kind} {d} {expansion} 0.15\n" for i, (kind, d, expansion) in enumerate(known, 1)
+    )
+    edges = [5.4116 * (1 + 12e-6 * 25 * i) for i in range(40)]
+    for i, a in enumerate(edges):
+        spacings = [d * (1 + expansion * 25e-6 * i) for _, d, expansion in known]
+        spacings += [a / math.sqrt(line) for line in (3, 4, 8, 11, 19)]
+        thetas = [math.asin(COPPER / (2 * d)) for d in spacings]
+        angles = [2 * math.degrees(t) + i / 390 * math.cos(t) + rng.gauss(0, 0.0005) for t in thetas]
+        requests += step("ceria", i + 1, 25 + 25 * i, angles)
+
+    found = reports(talk(requests))
+    assert len(found) == len(edges)
+    for i, (report, a) in enumerate(zip(found, edges)):
+        assert "TRANSITION" not in report and len(report["KNOWN"]) == 4
+        assert abs(float(report["SHIFT"][0][0]) - i / 390) < 0.002
+    slope = (float(found[-1]["CELL"][0][0]) - float(found[0]["CELL"][0][0])) / (edges[-1] - edges[0])
+    assert abs(slope - 1) < 0.005, slope
+    return found
+
+
+def most_known_lines():
+    """Every peak of a full step is in the window of all 200 lines, and the rest are searched."""
+    rng = random.Random(5)
+    talk(f"RUN crowded P 50 {COPPER} 0.001\n" + "".join(
+        f"LINE crowded {i} standard {rng.uniform(1.0031, 1.0098)} 9 1\n" for i in range(1, 201)
+    ))
+    found = timed_step("crowded", [units / 1e5 for units in rng.sample(range(9_945_000, 10_035_000), 1000)])
+    assert len({words[2] for words in found[0]["KNOWN"]}) == 200 and found[0]["SHIFT"][0][1] == "200"
     return found
 
 
@@ -173,6 +215,8 @@ try:
     oxide = timed("a heating run", heating_run)
     large = timed("the largest steps", lambda: largest_steps(100))
     searched = timed("the longest searches", longest_searches)
+    ceria = timed("a rising stage", rising_stage)
+    crowded = timed("the most known lines", most_known_lines)
     timed("many watchers", many_watchers)
 
     # A second server can't use the same journal.
@@ -185,6 +229,7 @@ try:
     assert reports(talk("WATCH oxide 1\n")) == oxide
     assert reports(talk("WATCH large 1\n")) == large
     assert reports(talk("WATCH moved 1\nWATCH dense 1\n")) == searched
+    assert reports(talk("WATCH ceria 1\nWATCH crowded 1\n")) == ceria + crowded
 
     servers[-1].terminate()
     assert servers[-1].wait(timeout=30) == 0
