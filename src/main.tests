@@ -897,6 +897,27 @@ test "the moved cells that an earlier build found stay as they were" {
   })
 }
 
+const known_files = embed "golden/known/data/"
+const known_replies: Str = embed "golden/known/replies.txt"
+
+test "the peaks that an earlier build set aside or corrected stay as they were" {
+  with_saved_journal(known_files, () => {
+    start([])
+    expect send("a", "WATCH h 1\nSTATUS h\nWATCH s 1\nSTATUS s\n") == known_replies
+  })
+}
+
+test "a line that's declared in an earlier build's run only changes the step that was left open" {
+  with_saved_journal(saved_files, () => {
+    start([])
+    expect send("a", "LINE si 1 holder 3.1356 0 1\n") == "OK LINE si 1\n"
+    kill()
+    start([])
+    expect export_saved_runs("b").lines() == saved_replies.lines()
+    expect taken_in(reports_in(send("c", "END si 5 2\n"))).size == 1
+  })
+}
+
 test "the server won't start on a journal that's damaged or cut short" {
   with_saved_journal(saved_files, () => {
     var journal = read_file_bytes("data/journal.0") else panic("it has just been written")

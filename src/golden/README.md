@@ -18,3 +18,5 @@ Don't change these files. To cover something new, save another journal beside th
 garnet/ has the same three things, from the build of commit 49f37f8. Its run has a step that was reported with a wrong cell, and a second step with the same peaks, which is left open.
 
 moved/ has them from the build of commit 424be13, which saves the cell that a step has moved to. Its runs take such a cell past strays, with a split line, and in place of a wrong one.
+
+known/ has them from the build of commit 5f20419, which saves known lines. Its runs have lines that came late, a tie, a repeat, a shift, both reasons for no shift, and a cell that was found from corrected peaks.

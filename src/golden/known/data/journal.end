@@ -1,0 +1,2 @@
+
+3088660736 2151 70 1 15
