@@ -12,6 +12,7 @@ pub type Findings {
   pub readonly sample: Report,
   screened: Screening?,  // With no known lines there's none, so the peaks are only held once.
 }
+  claim if @screened is some(screened) { @sample.scan == screened.sample_scan() }
 
 // The peaks that a step's sample is judged by.
 pub fn sample_scan(setup: Setup, lines: [KnownLine], sent: Scan) -> Scan {
@@ -30,6 +31,17 @@ pub fn conclude(
   sent: Scan,
   moved_to: Edge?,
 ) -> Findings {
+  claim result.sent() == sent
+  claim if lines.is_empty() {
+    result.screened is none and result.sample.scan == sent
+  } else {
+    result.screened == screening.screen(setup.wavelength, lines, sent)
+  }
+
+  // The cell, the splits and the transition are what the sample's peaks would give alone.
+  claim result.sample == moved.conclude(setup, last, sample_scan(setup, lines, sent), moved_to)
+  claim result.sample.setup == setup and moved.is_judged_from(result.sample, last)
+
   if lines.is_empty() {
     return Findings { sample: moved.conclude(setup, last, sent, moved_to), screened: none }
   }
@@ -55,6 +67,23 @@ pub type Verdict = known(Taker) | assigned(Reflection, predicted: Degrees) | una
 
 // What became of the peak that's at this place among those that were sent.
 pub fn Findings.verdict(self, peak: Size) -> Verdict {
+  require peak < @sent().peaks.size
+
+  // Whatever the correction was, the predicted position is within the tolerance of what was sent.
+  claim if result is :assigned(reflection, predicted) {
+    lattice.is_allowed(@sample.setup.centering, reflection)
+      and (predicted - @sent().peaks[peak]).abs() <= @sample.setup.tolerance
+  }
+
+  // A peak is reported as known exactly when it was taken, and as assigned when the analysis says.
+  claim match result {
+    :known(taker) => @role(peak) == :taken(taker)
+    :assigned(reflection, _) =>
+      @role(peak) is :sample(place, _) and @sample.assignments[place]?.reflection == reflection
+    :unassigned => @role(peak) is :unusable
+      or (@role(peak) is :sample(place, _) and @sample.assignments[place] is none)
+  }
+
   match @role(peak) {
     :taken(taker) => :known(taker)
     :sample(place, corrected) => {

@@ -136,6 +136,11 @@ pub fn Run.is_new(self, change: Change) -> Bool fails Refusal {
 
 // The cell that the open step has moved to, if it were to end now.
 pub fn Run.find_moved_cell(self) -> Edge? {
+  // The search sees just the peaks that the step will be judged by.
+  claim before search.find_moved_cell(_, _, scan) {
+    @open is some(sent) and scan == findings.sample_scan(@declaration.setup, @known_lines, sent)
+  }
+
   setup = @declaration.setup
   search.find_moved_cell(setup, @latest_edge, findings.sample_scan(setup, @known_lines, try @open))
 }

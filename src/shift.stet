@@ -10,9 +10,20 @@ pub data Shift { degrees: Degrees?, peak_count: Size }
 // A standard's peak, and where it should have been.
 data Sighting { angle: Angle, position: Angle }
 
+spec fn is_standard(lines: [KnownLine], taker: Taker?) -> Bool {
+  taker is some(found) and lines.get(found.number - 1)?.kind == :standard
+}
+
 // Returns none if none of the lines is a standard.
 pub fn measure(lines: [KnownLine], peaks: [Angle], takers: [Taker?]) -> Shift? {
   require takers.size == peaks.size
+  claim (result is none) == every line in lines { line.kind is :holder }
+
+  // Just the standards' peaks count, and a shift needs two of them and is at most a degree.
+  claim if result is some(found) {
+    found.peak_count == takers.count(each => is_standard(lines, each))
+      and if found.degrees is some(degrees) { found.peak_count >= 2 and -1 <= degrees <= 1 }
+  }
 
   if not lines.any(line => line.kind is :standard) { return none }
   var sightings = List<Sighting>()
@@ -39,6 +50,8 @@ fn least_squares(sightings: [Sighting]) -> Degrees {
 
 // Returns none if the correction puts the angle out of range.
 pub fn correct(angle: Angle, shift: Shift?) -> Angle? {
+  claim if shift is none or (shift is some(found) and found.degrees is none) { result == angle }
+
   degrees = (shift else return angle).degrees else return angle
   corrected = Degrees.from_float(F64(angle) - F64(degrees) * cosine(angle), :half_even)
   Angle.of(corrected else panic("the shift is bounded"))
