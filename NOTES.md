@@ -35,7 +35,7 @@
 - The temperature may hold or fall, and a step may have no peaks.
 - The journal holds what was sent, and any other cell that a step took. Reports aren't saved, and a restart works them out again without searching. So the search may change, but to keep rule 5, any other change to the analysis may only apply to new steps, and the journal would have to say where it begins.
 - Once a step has taken another cell, a build from before the search won't start on that journal, and exits with 4. Nor will a build from before known lines, once one has been declared.
-- A run is never removed. To start afresh, use a new data folder. Two million peaks take about 110 MB of memory and 80 MB of disk, and a restart with them takes a few seconds.
+- A run is never removed. To start afresh, use a new data folder. Two million peaks take about 110 MB of memory and 80 MB of disk, and a restart with them takes a few seconds. A run's peaks take half as much memory again once it has known lines.
 - Memory counts as full at 70% of its limit, which is `STET_MEMORY`, or else the container's or the machine's. Even an `END` is then refused, but repeats, `STATUS` and `WATCH` are still answered.
 - A step is logged when it ends, before it's synced, so a power failure can lose a step that was logged but never confirmed. If standard error isn't read, lines are left out of the log, which then says how many.
 - A connection watches one run at a time, and a second `WATCH` replaces the first. Its requests wait until it has caught up with that run. If it also sends that run's `END`, it gets the report twice, as the reply and as a watcher.

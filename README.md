@@ -1,11 +1,11 @@
 # Heating run cell tracker
 
-A TCP server for in-situ powder diffraction. Acquisition software streams the peak positions that it found at each temperature. The server matches each peak to a reflection of the cubic phase, refines the cell edge by least squares, and sends back the cell and its error. When a line splits, it flags a likely transition. Everything is journaled, so a restarted server rebuilds its runs and clients resume where they left off.
+A TCP server for in-situ powder diffraction. Acquisition software streams the peak positions that it found at each temperature. The server matches each peak to a reflection of the cubic phase, refines the cell edge by least squares, and sends back the cell and its error. When a line splits, it flags a likely transition. It can set a holder's peaks aside, and correct the rest by a standard. Everything is journaled, so a restarted server rebuilds its runs and clients resume where they left off.
 
     stet build
     tmp/main --listen 127.0.0.1:7000 --data data
 
-There's no sign-in, so listen only on this machine or a network that you trust. Each step's assignments, cell and transition are logged to standard error.
+There's no sign-in, so listen only on this machine or a network that you trust. Each step's assignments, taken peaks, shift, cell and transition are logged to standard error.
 
 ## An example
 Barium titanate, with its 200 line split. Run this in bash:
@@ -27,7 +27,7 @@ After an `OK` for each request, it prints:
     DONE bto 1
 
 ## The protocol
-A request is a line of words, and gets one `OK …` or `ERR …` line, in order. You needn't wait for it before you send the next. Lengths are in Å, angles in degrees of 2θ, and temperatures in °C. A run's steps, and a step's peaks, are numbered from 1.
+A request is a line of words, and gets one `OK …` or `ERR …` line, in order. You needn't wait for it before you send the next. Lengths are in Å, angles in degrees of 2θ, and temperatures in °C. A run's steps and known lines, and a step's peaks, are numbered from 1.
 
 | Request | What it does |
 |-|-|
@@ -35,6 +35,7 @@ A request is a line of words, and gets one `OK …` or `ERR …` line, in order.
 | `STEP name step temperature` | Begins the next step, at -273.15 to 10,000 °C |
 | `PEAK name step number angle` | Adds the step's next peak, of up to 1,000 |
 | `END name step count` | Ends the step, which has to have that many peaks. Its report follows the `OK` |
+| `LINE name number kind spacing expansion window` | Adds the run's next [known line](#known-lines), of up to 200 |
 | `STATUS name` | Says where to resume: `OK STATUS name next STEP 3`, or `OK STATUS name next PEAK 3 5` inside a step |
 | `WATCH name step` | Sends the reports from that step on, and each new one as its step ends |
 
@@ -51,10 +52,13 @@ Of several, the one with the most hits is taken, and then the one with the small
 
 **If no cell passes, the followed one stands, and can be wrong.** That can happen when over a quarter of the peaks are strays, the second peaks of split lines, or further off than half the tolerance. Following needs a tolerance that covers how far the three lowest lines move, and a move of under 1 part in 5N, where N is the highest line's h² + k² + l². The usual sign of a wrong cell is that many peaks are unassigned.
 
+**A cell can also win by chance hits on strays,** where lines are about as close together as the tolerance. Declaring the strays as known lines keeps them out of the search.
+
 | A report's line | What it says |
 |-|-|
 | `REPORT name step temperature reference` | `reference` is the cell that predicted the positions. It's normally the refined one |
-| `ASSIGNED number angle h k l predicted` or `UNASSIGNED number angle` | One for each peak |
+| `ASSIGNED number angle h k l predicted`, `KNOWN number angle line position` or `UNASSIGNED number angle` | One for each peak, with its angle as it was sent |
+| `SHIFT s count` or `NOSHIFT count` | Only if the run has a `standard` line. `count` is how many peaks those took |
 | `CELL edge error assigned` or `NOCELL assigned` | The error is one standard deviation |
 | `SPLIT h k l number number …` | One for each split line, with its peaks |
 | `TRANSITION temperature` | Only if a line is split |
@@ -73,17 +77,56 @@ An `OK` means that the request is on disk. Anything may be sent again, and gets 
 | `busy` | 500 clients are watching already. The connection is closed, so watch on one that isn't sending peaks |
 | `syntax`, `too-long` | The line isn't a request, or is over 512 bytes. The connection is closed |
 
+## Known lines
+Declare the lines that aren't your sample's. Here ceria is in a corundum holder, with platinum as a standard, on a stage that has risen:
+
+    exec 3<>/dev/tcp/127.0.0.1/7000
+    printf '%s\n' 'RUN ceria F 5.4116 1.540598 0.2' 'LINE ceria 1 holder 1.2392 8 0.15' \
+      'LINE ceria 2 standard 2.2653 9 0.15' 'LINE ceria 3 standard 1.9618 9 0.15' \
+      'STEP ceria 1 25' 'PEAK ceria 1 1 28.643' 'PEAK ceria 1 2 39.853' 'PEAK ceria 1 3 46.331' \
+      'PEAK ceria 1 4 47.574' 'PEAK ceria 1 5 76.777' 'PEAK ceria 1 6 76.947' 'END ceria 1 6' >&3
+    sed '/^DONE/q' <&3
+
+After the `OK` lines, it prints:
+
+    REPORT ceria 1 25.00 5.411608
+    ASSIGNED 1 28.64300 1 1 1 28.64314
+    KNOWN 2 39.85300 2 39.75897
+    KNOWN 3 46.33100 3 46.23887
+    ASSIGNED 4 47.57400 2 2 0 47.57374
+    ASSIGNED 5 76.77700 3 3 1 76.77711
+    KNOWN 6 76.94700 1 76.86759
+    SHIFT 0.10011 2
+    CELL 5.411608 0.000011 3
+    DONE ceria 1
+
+`kind` is `holder` or `standard`. `spacing` is d at 25 °C, from 0.1 to 100 Å. `expansion` is in millionths per kelvin, from -100 to 100, and is rounded to two places. `window` is above 0° and up to 1°. A line may be sent at any time, even inside a step, and applies to every step that ends afterward.
+
+**Known lines choose their peaks before the sample does.** At temperature T, a line's spacing is `spacing × (1 + expansion × (T − 25) / 1,000,000)`, and Bragg's law gives its position. One that the wavelength can't reach takes nothing. Pairs of a line and a peak within its window, the edge included, are settled closest first, skipping any whose line or peak is already used. Ties go to the lower line number, and then the lower angle.
+
+**A known line whose own peak is missing can take one of the sample's,** if that's within its window. So keep windows as narrow as the shift allows.
+
+**Standard lines measure the shift.** Over the peaks that they took, with θ as half the angle that was sent, `s = Σ (angle − position) cos θ / Σ cos² θ`. With at least two such peaks, and s from -1 to 1, each peak that wasn't taken is corrected to `angle − s cos θ`, and is unassigned if that's out of range. Otherwise the report says `NOSHIFT`, and nothing is corrected. A shift never carries over to another step.
+
+**The sample's analysis sees only the peaks that weren't taken, at their corrected angles.** That includes the search for a moved cell, and its count of peaks. In `ASSIGNED`, the predicted position has the peak's correction added back, so it's still within the tolerance of the angle beside it.
+
 ## What's proved
-Of every report that the server makes (src/report.stet):
+Of known lines (src/known.stet, src/shift.stet, src/screening.stet, src/findings.stet):
+- A line takes at most one peak, within its window and never a repeat, and no peak is taken twice. A line only passes over such a peak if one of the two has gone to a pair that comes first, by the order above.
+- The sample's peaks are just those that weren't taken, aren't repeats and stay in range, in their order and corrected. A step's cell, splits and transition are what those would give alone, and the search is given the same peaks. With no known lines, they're the peaks that were sent.
+- A step's shift is measured exactly when the run has a standard line. Its count is of just the peaks that standards took, and nothing is corrected unless there are two or more and s is from -1 to 1. That there's then always a shift is only tested.
+- With its correction added back, a predicted position is within the tolerance of the angle that was sent.
+
+Of the sample's peaks, in every report that the server makes (src/report.stet):
 - Each peak has at most one reflection. Its h, k and l are allowed by the declared centering, and its predicted position is within the tolerance.
 - If either of the allowed lines beside a peak is within the tolerance, the peak gets the nearer, unless its position is a repeat. A repeat is never assigned.
 - A line is reported as split exactly when two or more peaks are assigned to it, and a transition is flagged exactly when a line is split.
 - There's a cell only if at least three peaks are assigned, and it's the fit of just those peaks. With three or more, there's none only if the fit's edge is outside 1 to 100 Å, or its edge or error is too large to write or isn't a number.
 
 Of the runs in memory (src/run.stet, src/runs.stet, src/moved.stet):
-- A new run, or a run's next step, peak or end, is accepted. So is a repeat, and everything else is refused. Neither a repeat nor a refusal changes anything.
+- A new run, or a run's next step, peak, end or known line, is accepted. So is a repeat, and everything else is refused. Neither a repeat nor a refusal changes anything.
 - The runs hold all that was accepted, and nothing else. A step ends with the very temperature and peaks that were accepted for it, and as many as its sender counted.
-- An entry leaves the other runs alone, and never changes a step that has ended.
+- An entry leaves the other runs alone, and never changes a step that has ended, even if it's a known line. A step is judged by the known lines that the run had when it ended.
 - A step's followed cell is what comes of starting from the run's last cell, or else the declared one, and matching again from the refined cell, up to a limit. That the limit is seven times is only tested. A step with no cell is judged by that last cell itself.
 - A step only takes another cell if it's refined, is within 2% of the last, and has the hits that are listed above. So it never gives up the followed cell for one that hits no more lines. If the search offers such a cell, it's taken. That the search finds one, and the best, is only tested.
 
@@ -96,24 +139,25 @@ Of watchers (src/server.stet):
 - A round of the event loop only frees a watcher's place on the news that its socket has closed. That every watcher is given a place, and only 500 are, is only tested.
 
 The proofs stop at these places:
-- **Floating point.** Bragg's law, which predicts a position and says which lines are beside a peak, is only tested. So are the least-squares sums.
-- **Text.** The proofs begin after a request has been read, and end before a reply is worded.
+- **Floating point.** Bragg's law, which predicts a position and says which lines are beside a peak, is only tested. So are the least-squares sums, a known line's position, and the arithmetic of the shift and its correction.
+- **Text.** The proofs begin after a request has been read, and end before a reply is worded. The peak numbers in a `SPLIT` line are part of the wording.
 - **Restarts.** A record that can't be replayed is never passed off as replayed, but that a restart ends up with the same runs is only tested. Keeping what was synced is up to `server/wal` and the disk.
-- **Panics.** The proofs cover calls that return. That the analysis and the search for a cell always do is only tested, though finding h, k and l is tried on every line that a run can reach. A panic would stop the server.
+- **Panics.** The proofs cover calls that return. That taking and correcting peaks, the analysis and the search for a cell always do is only tested, though finding h, k and l is tried on every line that a run can reach. A panic would stop the server.
 
 ## What's only tested
 - Bragg's law, the choice of line, and the cell and its error, which are compared with plain searches.
 - That a cell that moves by under 1 part in 5N is followed, on exact patterns up to 140°.
 - That the search finds the best cell, compared with trying every edge on small steps. That it finds a cell within 2% from its lowest 5 to 1,000 lines, and from a noisy pattern with strays and missing lines.
+- Known lines' positions, the shift and the corrections, which are compared with plain formulas. On drawn steps, a report's text is compared with that of a run that has no known lines, and is sent just the corrected peaks.
 - Reading requests, and the wording of replies and the log. On drawn steps, a report's text is read back, checked against the rules, and compared with the report.
 - That what was confirmed or reported survives a crash, a power failure or a failing disk, in simulation, and that a journal that was damaged after a clean stop is refused.
-- That a record reads back as it was saved, and that the journals of earlier builds still give the same reports, on the twelve runs in src/golden/. A change to the analysis, other than to the search, that none of those notices could still alter other past reports.
+- That a record reads back as it was saved, and that the journals of earlier builds still give the same reports, on the fourteen runs in src/golden/. A change to the analysis, other than to the search, that none of those notices could still alter other past reports.
 - Resuming after a connection is cut at any byte, and clients that send at the same time.
 - That watchers get each step once and in order, compared with a model, and that one that stops reading holds nobody up. That a crowd of them can't keep the acquisition from connecting, and is owed little text at a time.
 - That a full disk or full memory refuses new entries and loses nothing.
-- The built program, through a noisy 200-step run, the largest steps, the longest searches, 500 watchers and a kill (test/run.py), with its memory full (test/memory.py), and beside 500 watchers that ask for the largest reports and don't read (test/watchers.py). These need Python.
+- The built program, through a noisy 200-step run, the largest steps, the longest searches, a rising stage, 200 known lines on a full step, 500 watchers and a kill (test/run.py), with its memory full (test/memory.py), and beside 500 watchers that ask for the largest reports and don't read (test/watchers.py). These need Python.
 
 The ranges of names and numbers are checked at run time, as a request or a journal's record is read.
 
 ## Where things are
-In src/, **lattice**, **matching**, **refine** and **report** analyze a step. **moved** has the rule for taking another cell, which **search** and **sweep** look for. **run** and **runs** hold the state, and **journal** saves it. **protocol** and **session** handle one client's lines, and **server** is the event loop.
+In src/, **lattice**, **matching**, **refine** and **report** analyze a step. Before that, **screening** picks out the sample's peaks, by what **known** takes and **shift** corrects, and **findings** joins the two for the report. **moved** has the rule for taking another cell, which **search** and **sweep** look for. **run** and **runs** hold the state, and **journal** saves it. **protocol** and **session** handle one client's lines, and **server** is the event loop.

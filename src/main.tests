@@ -683,6 +683,30 @@ test "the search for a moved cell sees the corrected peaks" {
   })
 }
 
+test "README.md's example of known lines gives the report that it shows" {
+  with_server(() => {
+    peaks: List<Str> = ["28.643", "39.853", "46.331", "47.574", "76.777", "76.947"]
+    expect with_lines("ceria", ["holder 1.2392 8 0.15", platinum[0], platinum[1]], peaks) == [
+      "REPORT ceria 1 25.00 5.411608",
+      "ASSIGNED 1 28.64300 1 1 1 28.64314",
+      "KNOWN 2 39.85300 2 39.75897",
+      "KNOWN 3 46.33100 3 46.23887",
+      "ASSIGNED 4 47.57400 2 2 0 47.57374",
+      "ASSIGNED 5 76.77700 3 3 1 76.77711",
+      "KNOWN 6 76.94700 1 76.86759",
+      "SHIFT 0.10011 2",
+      "CELL 5.411608 0.000011 3",
+      "DONE ceria 1",
+    ]
+  })
+}
+
+test "a known line whose own peak is missing can take one of the sample's" {
+  with_server(() => {
+    expect with_lines("r", ["holder 1.2392 8 0.2"], the_five)[5] == "KNOWN 5 76.69800 1 76.86759"
+  })
+}
+
 test "taken peaks and the shift are logged" {
   with_server(() => {
     since = checkpoint()
