@@ -38,6 +38,13 @@ pub fn conclude(
     result.screened == screening.screen(setup.wavelength, lines, sent)
   }
 
+  // The shift that's reported is this step's own.
+  claim if lines.is_empty() {
+    result.shift() is none
+  } else {
+    result.shift() == screening.screen(setup.wavelength, lines, sent).shift
+  }
+
   // The cell, the splits and the transition are what the sample's peaks would give alone.
   claim result.sample == moved.conclude(setup, last, sample_scan(setup, lines, sent), moved_to)
   claim result.sample.setup == setup and moved.is_judged_from(result.sample, last)
