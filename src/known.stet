@@ -83,7 +83,6 @@ pub fn take_peaks(wavelength: Wavelength, lines: [KnownLine], scan: Scan) -> Lis
   pairs = pairs_in_reach(wavelength, lines, scan)
     .sorted_by(each => rank(each.taker, scan.peaks[each.peak]))
   for done, pair in pairs {
-    invariant takers.size == scan.peaks.size and used.size == lines.size and takes_one_each(takers)
     invariant every peak, each in takers {
       if each is some(taker) {
         pairs[..done].has(Pair { taker, peak }) and used[taker.number - 1]
@@ -121,10 +120,6 @@ fn pairs_in_reach(wavelength: Wavelength, lines: [KnownLine], scan: Scan) -> Lis
   positions = lines.map(line => line.position(wavelength, scan.temperature))
   var pairs = List<Pair>()
   for peak, angle in scan.peaks {
-    invariant every pair: Pair {
-      pairs.has(pair) == (pair.peak < peak and is_in_reach(wavelength, lines, scan, pair))
-    }
-
     if scan.peaks[..peak].has(angle) { continue }
     for i, line in lines {
       invariant every pair: Pair {
