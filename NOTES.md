@@ -1,18 +1,24 @@
 # Notes
 
+## Open questions
+- Should `TOLERANCE` be able to reach back to a step that has ended? That would change a report that has been given, against rule 5. So it gets `ERR conflict`, unless it names the tolerance that the step had anyway.
+- Should a planned tolerance be replaceable? For now, a second and different one for the same step gets `ERR conflict`, even before that step begins. The first was confirmed (rule 5), and if it could be replaced, sending it again would undo its replacement (rule 6). So a mistyped one stands for its own step, and can be put right from the next.
+
 ## Rules that must always hold
-1. Each peak is assigned to at most one reflection. The centering that I declared allows it, and its predicted position is within my tolerance of the peak, as both are reported.
+1. Each peak is assigned to at most one reflection. The centering that I declared allows it, and its predicted position is within its own step's tolerance of the peak, as both are reported.
 2. No two peaks of one step share a reflection, unless I'm told that the line is split.
 3. I'm given a cell only when at least three peaks were assigned.
 4. A transition is flagged only at a step with a split line, and at every such step.
 5. Nothing that the server has confirmed or reported is lost or changed, even by a crash, a power failure or an upgrade. That goes for a wrong report too.
 6. Sending something again never counts it twice, and a step never ends with a peak missing.
 7. A watcher gets every step that it asked for, once and in order, and can't hold up the acquisition or keep it out.
-8. If my peaks, less those that known lines took and once corrected, are the phase's lowest five or more lines, exactly placed, and its cell is within 2% of the last, I get that cell and no transition. The exceptions are a tolerance under 0.001°, and one so wide that the followed cell hits as many lines.
+8. If my peaks, less those that known lines took and once corrected, are the phase's lowest five or more lines, exactly placed, and its cell is within 2% of the last, I get that cell and no transition. The exceptions are a step's tolerance under 0.001°, and one so wide that the followed cell hits as many lines.
 9. A step never gives up the followed cell for one that hits no more lines. README.md defines both words.
 10. A taken peak is never the sample's. A step's cell, splits and transition are just what its other peaks, once corrected, would give alone.
 11. A known line takes at most one peak, within its window, and no peak is taken twice.
-12. Declaring a line never changes a report that I've been given, even after a restart.
+12. Declaring a line or setting a tolerance never changes a report that I've been given, even after a restart.
+13. A step's tolerance is the one that was set for the highest step number at or below its own, or else the one in `RUN`.
+14. A run that's never sent `TOLERANCE` is answered just as it was before there was such a request.
 
 ## Other rules that a user would notice
 - A line's position is predicted from the run's latest cell (at first, the declared one), and then from the step's own refined cell until that settles, unless the step takes another cell.
@@ -34,9 +40,10 @@
 - A fit outside 1 to 100 Å is reported as `NOCELL`. After a step with no cell, the next is matched from the last cell that there was.
 - The temperature may hold or fall, and a step may have no peaks.
 - The journal holds what was sent, and any other cell that a step took. Reports aren't saved, and a restart works them out again without searching. So the search may change, but to keep rule 5, any other change to the analysis may only apply to new steps, and the journal would have to say where it begins.
-- Once a step has taken another cell, a build from before the search won't start on that journal, and exits with 4. Nor will a build from before known lines, once one has been declared.
+- Once a step has taken another cell, a build from before the search won't start on that journal, and exits with 4. Nor will a build from before known lines, once one has been declared, or one from before `TOLERANCE`, once that has been accepted.
 - A run is never removed. To start afresh, use a new data folder. Two million peaks take about 110 MB of memory and 80 MB of disk, and a restart with them takes a few seconds. A run's peaks take half as much memory again once it has known lines.
 - Memory counts as full at 70% of its limit, which is `STET_MEMORY`, or else the container's or the machine's. Even an `END` is then refused, but repeats, `STATUS` and `WATCH` are still answered.
+- The log shows a step's tolerance only when its report does. A repeat of `RUN` still has to give the tolerance that was first declared.
 - A step is logged when it ends, before it's synced, so a power failure can lose a step that was logged but never confirmed. If standard error isn't read, lines are left out of the log, which then says how many.
 - A connection watches one run at a time, and a second `WATCH` replaces the first. Its requests wait until it has caught up with that run. If it also sends that run's `END`, it gets the report twice, as the reply and as a watcher.
 - Watchers take turns, so each gets a report more slowly when there are many, and one that's cut off may have only part of a report. All 500 take about 5 MB of memory.
