@@ -727,6 +727,167 @@ test "taken peaks and the shift are logged" {
   })
 }
 
+// ## A change of tolerance
+
+// Barium titanate, with its 200 line split.
+const tetragonal: List<Str> = ["22.156", "31.534", "38.877", "45.034", "45.364"]
+
+fn declare_titanate(name: Str = "r") {
+  expect send("a", "RUN {name} P 4.009 1.540598 0.05\n") == "OK RUN {name}\n"
+}
+
+fn set_tolerance(from: Int, tolerance: Str) {
+  expect send("a", "TOLERANCE r {from} {tolerance}\n") == "OK TOLERANCE r {from}\n"
+}
+
+fn titanate_step(number: Int, peaks: [Str] = tetragonal, name: Str = "r") -> List<Text> {
+  reports_in(send("a", step(number, 100, peaks, name: name)))
+}
+
+// Whether those five peaks were judged at 0.05°.
+fn is_narrow(report: [Text]) -> Bool {
+  report.size == 8
+    and report[4..7]
+      == ["UNASSIGNED 4 45.03400", "UNASSIGNED 5 45.36400", "CELL 4.009047 0.000032 3"]
+}
+
+// Whether they were judged at 0.4°.
+fn is_wide(report: [Text]) -> Bool {
+  report.size == 10
+    and report[6..9] == ["CELL 4.008997 0.005318 5", "SPLIT 2 0 0 4 5", "TRANSITION 100.00"]
+}
+
+fn restart() {
+  kill()
+  close("a")
+  start([])
+}
+
+test "a tolerance applies from its step on, for watchers too, and in just its own run" {
+  with_server(() => {
+    declare_titanate()
+    expect send("watcher", "WATCH r 1\n") == "OK WATCH r 1\n"
+    first = titanate_step(1)
+    set_tolerance(2, "0.4")
+    expect send("a", "STATUS r\n") == "OK STATUS r next STEP 2\n"
+    second = titanate_step(2)
+    third = titanate_step(3)
+    expect is_narrow(first) and is_wide(second) and is_wide(third)
+    expect reports_in(send("watcher", "")) == first + second + third
+
+    declare_titanate("other")
+    for number in 1..=2 { expect is_narrow(titanate_step(number, name: "other")) }
+  })
+}
+
+test "a ramp can be planned in any order, and outlasts a restart" {
+  with_server(() => {
+    declare_titanate()
+    set_tolerance(5, "0.05")
+    set_tolerance(3, "0.4")
+    restart()
+    reports = [1, 2, 3, 4, 5, 6].map(number => titanate_step(number))
+    for i, report in reports {
+      expect if i + 1 is 3 | 4 { is_wide(report) } else { is_narrow(report) }
+    }
+
+    restart()
+    expect reports_in(send("a", "WATCH r 1\n")) == reports.join([])
+  })
+}
+
+test "a tolerance that's set inside a step applies to all of its peaks" {
+  with_server(() => {
+    declare_titanate()
+    requests =
+      step(1, 100, tetragonal, name: "r").replace("PEAK r 1 5", "TOLERANCE r 1 0.4\nPEAK r 1 5")
+    expect is_wide(reports_in(send("a", requests)))
+  })
+}
+
+test "a peak is assigned at just its step's tolerance, and not past it" {
+  with_server(() => {
+    declare_titanate()
+    set_tolerance(1, "0.01")
+    expect titanate_step(1, ["38.88768"])[1..]
+      == ["ASSIGNED 1 38.88768 1 1 1 38.87768", "NOCELL 1", "DONE r 1"]
+    expect titanate_step(2, ["38.88769"]).has("UNASSIGNED 1 38.88769")
+  })
+}
+
+test "the search for a moved cell uses the step's tolerance" {
+  with_server(() => {
+    declare_titanate()
+    peaks: List<Str> = ["21.860", "31.010", "38.312", "44.445", "50.114", "55.199"]
+    expect titanate_step(1, peaks).has("NOCELL 0")
+    set_tolerance(2, "0.1")
+    second = titanate_step(2, peaks)
+    expect second.has("CELL 4.070314 0.001639 6")
+    restart()
+    expect reports_in(send("a", "WATCH r 2\n")) == second
+  })
+}
+
+test "a known line keeps its own window" {
+  with_server(() => {
+    declare_titanate()
+    expect send("a", "LINE r 1 holder 2.0 0 0.05\n") == "OK LINE r 1\n"
+    set_tolerance(1, "0.4")
+    expect is_wide(titanate_step(1))
+    set_tolerance(2, "0.001")
+    expect taken_in(titanate_step(2, ["45.350"])) == ["KNOWN 1 45.35000 1 45.30604"]
+  })
+}
+
+test "a bad tolerance is refused, and changes nothing" {
+  with_server(() => {
+    declare_titanate()
+    refusals: List<(Str, Str)> = [
+      ("r 0 0.4", "invalid step"),
+      ("r 1 0", "invalid tolerance"),
+      ("r 1 5.00001", "invalid tolerance"),
+      ("r 1 wide", "invalid tolerance"),
+      ("r/ 1 0.4", "invalid name"),
+      ("nobody 1 0.4", "unknown-run"),
+    ]
+    for (fields, reason) in refusals {
+      expect send("a", "TOLERANCE {fields}\n") == "ERR {reason}\n"
+    }
+
+    expect is_narrow(titanate_step(1))
+    set_tolerance(2, "5")
+    expect titanate_step(2, [])[1..] == ["NOCELL 0", "DONE r 2"]
+  })
+}
+
+test "a step that has ended keeps its tolerance and its report" {
+  with_server(() => {
+    declare_titanate()
+    first = titanate_step(1)
+    expect send("a", "TOLERANCE r 1 0.4\n") == "ERR conflict\n"
+    set_tolerance(1, "0.05")
+    second = titanate_step(2)
+    expect is_narrow(second)
+    restart()
+    expect reports_in(send("a", "WATCH r 1\n")) == first + second
+  })
+}
+
+test "a tolerance can be sent again at any time, but can't be replaced" {
+  with_server(() => {
+    declare_titanate()
+    set_tolerance(1, "0.4")
+    set_tolerance(2, "0.05")
+    set_tolerance(Int.max_value(), "5")
+    expect send("a", "TOLERANCE r 1 0.3\n") == "ERR conflict\n"
+    expect is_wide(titanate_step(1))
+    if each(true, false) { restart() }
+    declare_titanate()
+    set_tolerance(1, "0.400001")
+    expect is_narrow(titanate_step(2))
+  })
+}
+
 // ## Several runs and watchers
 
 type Sample = first | second

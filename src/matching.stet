@@ -2,7 +2,7 @@
 import ./lattice { Centering, Reflection }
 import ./units { Angle, Degrees, Edge, Tolerance, Wavelength }
 
-// What stays the same throughout a run.
+// What a step is judged by. Only the tolerance can change during a run.
 pub data Setup { centering: Centering, wavelength: Wavelength, tolerance: Tolerance }
 
 pub data Assignment { reflection: Reflection, predicted: Angle }

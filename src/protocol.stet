@@ -27,6 +27,9 @@ pub fn parse(line: [u8]) -> Request fails ParseError {
     ["LINE", name, number, kind, spacing, expansion, window] => {
       change(name, parse_line(number, kind, spacing, expansion, window))
     }
+    ["TOLERANCE", name, step, tolerance] => {
+      change(name, :tolerance(parse_step(step), parse_tolerance(tolerance)))
+    }
     ["STATUS", name] => :status(parse_name(name))
     ["WATCH", name, step] => :watch(parse_name(name), parse_step(step))
     else => fail :not_a_request
@@ -39,11 +42,15 @@ fn parse_name(word: Str) -> Name { valid(Name.of(word), "name") }
 
 fn parse_step(word: Str) -> StepNumber { valid(StepNumber.of(whole(word, "step")), "step") }
 
+fn parse_tolerance(word: Str) -> Tolerance {
+  valid(Tolerance.of(decimal<Degrees>(word, "tolerance")), "tolerance")
+}
+
 fn parse_declaration(centering: Str, cell: Str, wavelength: Str, tolerance: Str) -> Declaration {
   setup = Setup {
     centering: valid(Centering.all.first_where(each => each.letter == centering), "centering"),
     wavelength: valid(Wavelength.of(decimal<Angstroms>(wavelength, "wavelength")), "wavelength"),
-    tolerance: valid(Tolerance.of(decimal<Degrees>(tolerance, "tolerance")), "tolerance"),
+    tolerance: parse_tolerance(tolerance),
   }
 
   Declaration { setup, cell: valid(Edge.of(decimal<Angstroms>(cell, "cell")), "cell") }
@@ -97,6 +104,7 @@ pub fn confirmation(entry: Entry, run: Run) -> Text {
     :change(name, :end(step, _)) =>
       "OK END {name} {step}\n{report_lines(name, step, run.ended[step - 1])}"
     :change(name, :line(number, _)) => "OK LINE {name} {number}\n"
+    :change(name, :tolerance(from, _)) => "OK TOLERANCE {name} {from}\n"
   }
 }
 

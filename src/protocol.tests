@@ -48,6 +48,17 @@ expect invalid_field("LINE si 1 holder 100.000001 8 0.05") == "spacing"
 expect invalid_field("LINE si 1 holder 1.2 8 0.000001") == "window"
 expect parse("LINE si 1 holder 1.2 8") fails :not_a_request
 
+test "a step's tolerance has the range and the rounding of a run's" {
+  bad = each("0", "0.000004", "5.00001", "-1", "1e300", "nan", "inf", "0,4", "wide")
+  expect invalid_field("TOLERANCE si 1 {bad}") == "tolerance"
+  expect parse("TOLERANCE si 1 0.000006") == :add(:change("si", :tolerance(1, 0.00001)))
+  expect parse("TOLERANCE si 9 5.000004") == :add(:change("si", :tolerance(9, 5)))
+}
+
+expect invalid_field("TOLERANCE a/b 1 0.4") == "name"
+expect invalid_field("TOLERANCE si 1.5 0.4") == "step"
+expect parse("TOLERANCE si 0.4") fails :not_a_request
+
 // ## What a client reads
 // The rules are proved of a Report, but a client only has its text.
 

@@ -6,7 +6,7 @@ import ./matching { Setup }
 import ./moved
 import ./report { Scan }
 import ./search
-import ./units { Angle, Edge, Temperature }
+import ./units { Angle, Edge, Temperature, Tolerance }
 
 const max_peaks_per_step = 1000
 
@@ -21,6 +21,7 @@ pub type Change =
   | peak(step: StepNumber, number: PeakNumber, angle: Angle)
   | end(step: StepNumber, count: PeakCount)
   | line(number: LineNumber, line: KnownLine)
+  | tolerance(from: StepNumber, tolerance: Tolerance)
 
 pub table Refusal | word: Str {
   unknown_run     | "unknown-run"
@@ -31,18 +32,42 @@ pub table Refusal | word: Str {
 pub type Run {
   pub readonly declaration: Declaration,
   pub readonly known_lines: List<KnownLine> = [],
+  pub readonly tolerances: Map<Int, Tolerance> = Map(),  // By the step that each applies from.
   pub readonly ended: List<Findings> = [],
   pub readonly open: Scan? = none,  // The step after those that have ended, if it has begun.
   latest_edge: Edge,                // From the last step that had a cell, or else as declared.
 }
-  // Every step was judged by the centering, wavelength and tolerance that were declared.
-  claim every each in @ended { each.sample.setup == @declaration.setup }
+  // Every step was judged by the centering and wavelength that were declared, and by its own
+  // tolerance.
+  claim every i, each in @ended {
+    is_setup_of(@declaration, @tolerances, i + 1, each.sample.setup)
+  }
   // Every step was matched starting from the last cell that the run had before it, unless another
   // cell could replace that answer.
   claim every i, each in @ended {
     moved.is_judged_from(each.sample, last_edge(@declaration, @ended[..i]))
   }
   claim @latest_edge == last_edge(@declaration, @ended)
+
+// A step's tolerance is the one that was set for the highest step at or below it, or else the one
+// that was declared.
+spec fn is_setup_of(
+  declaration: Declaration,
+  tolerances: Map<Int, Tolerance>,
+  step: Int,
+  setup: Setup,
+) -> Bool {
+  setup.centering == declaration.setup.centering
+    and setup.wavelength == declaration.setup.wavelength
+    and ((setup.tolerance == declaration.setup.tolerance and has_none_between(tolerances, 1, step))
+      or any from in 1..=step {
+        tolerances.get(from) == setup.tolerance and has_none_between(tolerances, from + 1, step)
+      })
+}
+
+spec fn has_none_between(tolerances: Map<Int, Tolerance>, first: Int, last: Int) -> Bool {
+  every step in first..=last { not tolerances.has(step) }
+}
 
 spec fn last_edge(declaration: Declaration, steps: [Findings]) -> Edge {
   last = steps.last() else return declaration.cell
@@ -51,7 +76,7 @@ spec fn last_edge(declaration: Declaration, steps: [Findings]) -> Edge {
 
 pub fn Run.new(declaration: Declaration) -> Run {
   claim result.declaration == declaration and result.ended.is_empty() and result.open is none
-  claim result.known_lines.is_empty()
+  claim result.known_lines.is_empty() and result.tolerances.is_empty()
 
   Run { declaration, latest_edge: declaration.cell }
 }
@@ -61,7 +86,8 @@ pub fn Run.scan(self, step: StepNumber) -> read Scan? {
 }
 
 // Whether the run has just what a change says: that temperature for the step, that angle in that
-// place, the step ended with that many peaks, or that known line under that number.
+// place, the step ended with that many peaks, that known line under that number, or that tolerance
+// set for that very step.
 pub spec fn Run.holds(self, change: Change) -> Bool {
   match change {
     :begin(step, temperature) => @held_scan(step) is some(scan) and scan.temperature == temperature
@@ -69,6 +95,7 @@ pub spec fn Run.holds(self, change: Change) -> Bool {
       @held_scan(step) is some(scan) and scan.peaks.get(number - 1) == angle
     :end(step, count) => step <= @ended.size and @ended[step - 1].sent().peaks.size == count
     :line(number, line) => @known_lines.get(number - 1) == line
+    :tolerance(from, tolerance) => @tolerances.get(from) == tolerance
   }
 }
 
@@ -77,7 +104,8 @@ spec fn Run.held_scan(self, step: StepNumber) -> Scan? {
   if step == @ended.size + 1 { @open } else { none }
 }
 
-// Whether a change carries on from where the run has got to.
+// Whether a change carries on from where the run has got to. A tolerance may be set once for any
+// step, unless that step has ended with another.
 pub spec fn Run.awaits(self, change: Change) -> Bool {
   match change {
     :begin(step, _) => step == @ended.size + 1 and @open is none
@@ -86,6 +114,8 @@ pub spec fn Run.awaits(self, change: Change) -> Bool {
     :end(step, count) =>
       step == @ended.size + 1 and @open is some(scan) and count == scan.peaks.size
     :line(number, _) => number == @known_lines.size + 1
+    :tolerance(from, tolerance) => not @tolerances.has(from)
+      and (from > @ended.size or @ended[from - 1].sample.setup.tolerance == tolerance)
   }
 }
 
@@ -131,7 +161,26 @@ pub fn Run.is_new(self, change: Change) -> Bool fails Refusal {
       if number != @known_lines.size + 1 { fail :out_of_order }
       true
     }
+    :tolerance(from, tolerance) => {
+      if @tolerances.get(from) is some(earlier) {
+        if earlier != tolerance { fail :conflict }
+        return false
+      }
+
+      // A report that has been given can't be changed.
+      if @ended.get(from - 1) is some(found) and found.sample.setup.tolerance != tolerance {
+        fail :conflict
+      }
+
+      true
+    }
   }
+}
+
+// What the step after those that have ended is judged by.
+fn Run.next_setup(self) -> Setup {
+  last = @ended.last()?.sample.setup else @declaration.setup
+  Setup { ..last, tolerance: @tolerances.get(@ended.size + 1) else last.tolerance }
 }
 
 // The cell that the open step has moved to, if it were to end now.
@@ -141,7 +190,7 @@ pub fn Run.find_moved_cell(self) -> Edge? {
     @open is some(sent) and scan == findings.sample_scan(@declaration.setup, @known_lines, sent)
   }
 
-  setup = @declaration.setup
+  setup = @next_setup()
   search.find_moved_cell(setup, @latest_edge, findings.sample_scan(setup, @known_lines, try @open))
 }
 
@@ -161,8 +210,8 @@ pub fn Run.add(edit self, change: Change, moved_to: Edge? = none) {
     @holds(other) == ((old self).holds(other) or (succeeds and other == change))
   }
 
-  // A step begins empty, grows by one peak at a time, and ends as it stands. A known line leaves
-  // every step as it is.
+  // A step begins empty, grows by one peak at a time, and ends as it stands. A known line or a
+  // tolerance leaves every step as it is.
   claim if (old self).awaits(change) {
     match change {
       :begin(_, temperature) => @ended == old @ended and @open == Scan { temperature }
@@ -173,14 +222,14 @@ pub fn Run.add(edit self, change: Change, moved_to: Edge? = none) {
         and after.peaks == before.peaks + [angle]
       :end(step, _) =>
         @ended.size == step and old @open == @ended[step - 1].sent() and @open is none
-      :line(_, _) => @ended == old @ended and @open == old @open
+      :line(_, _) | :tolerance(_, _) => @ended == old @ended and @open == old @open
     }
   }
 
   // Its report depends only on the run so far and `moved_to`, so a restart gives the same one.
   claim if (old self).awaits(change) and change is :end(step, _) and old @open is some(scan) {
     @ended[step - 1]
-      == findings.conclude(@declaration.setup, @known_lines, old @latest_edge, scan, moved_to)
+      == findings.conclude((old self).next_setup(), @known_lines, old @latest_edge, scan, moved_to)
   }
 
   // A peak that's accepted is in the place that its sender gave, and so can't be counted twice.
@@ -206,10 +255,11 @@ pub fn Run.add(edit self, change: Change, moved_to: Edge? = none) {
     }
     :end(_, _) => {
       scan = @open.take() else panic("only the open step can end")
-      found = findings.conclude(@declaration.setup, @known_lines, @latest_edge, scan, moved_to)
+      found = findings.conclude(@next_setup(), @known_lines, @latest_edge, scan, moved_to)
       if found.sample.cell is some(cell) { @latest_edge = cell.edge }
       @ended.push(found)
     }
     :line(_, line) => @known_lines.push(line)
+    :tolerance(from, tolerance) => @tolerances[from] = tolerance
   }
 }
