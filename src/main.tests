@@ -753,8 +753,9 @@ fn is_narrow(report: [Text]) -> Bool {
 
 // Whether they were judged at 0.4°.
 fn is_wide(report: [Text]) -> Bool {
-  report.size == 10
-    and report[6..9] == ["CELL 4.008997 0.005318 5", "SPLIT 2 0 0 4 5", "TRANSITION 100.00"]
+  report.size == 11
+    and report[1] == "TOLERANCE 0.40000"
+    and report[7..10] == ["CELL 4.008997 0.005318 5", "SPLIT 2 0 0 4 5", "TRANSITION 100.00"]
 }
 
 fn restart() {
@@ -810,7 +811,7 @@ test "a peak is assigned at just its step's tolerance, and not past it" {
     declare_titanate()
     set_tolerance(1, "0.01")
     expect titanate_step(1, ["38.88768"])[1..]
-      == ["ASSIGNED 1 38.88768 1 1 1 38.87768", "NOCELL 1", "DONE r 1"]
+      == ["TOLERANCE 0.01000", "ASSIGNED 1 38.88768 1 1 1 38.87768", "NOCELL 1", "DONE r 1"]
     expect titanate_step(2, ["38.88769"]).has("UNASSIGNED 1 38.88769")
   })
 }
@@ -822,7 +823,7 @@ test "the search for a moved cell uses the step's tolerance" {
     expect titanate_step(1, peaks).has("NOCELL 0")
     set_tolerance(2, "0.1")
     second = titanate_step(2, peaks)
-    expect second.has("CELL 4.070314 0.001639 6")
+    expect second[1] == "TOLERANCE 0.10000" and second.has("CELL 4.070314 0.001639 6")
     restart()
     expect reports_in(send("a", "WATCH r 2\n")) == second
   })
@@ -856,7 +857,7 @@ test "a bad tolerance is refused, and changes nothing" {
 
     expect is_narrow(titanate_step(1))
     set_tolerance(2, "5")
-    expect titanate_step(2, [])[1..] == ["NOCELL 0", "DONE r 2"]
+    expect titanate_step(2, [])[1..] == ["TOLERANCE 5.00000", "NOCELL 0", "DONE r 2"]
   })
 }
 
@@ -885,6 +886,30 @@ test "a tolerance can be sent again at any time, but can't be replaced" {
     declare_titanate()
     set_tolerance(1, "0.400001")
     expect is_narrow(titanate_step(2))
+  })
+}
+
+test "a report can have a tolerance, taken peaks and a shift together" {
+  with_server(() => {
+    declared_so = with_lines("plain", platinum, displaced, "0.05")
+    declare_ceria("r", platinum, "0.2")
+    set_tolerance(1, "0.05")
+    expect ceria_step("r", 1, displaced)[1..]
+      == ["TOLERANCE 0.05000"] + declared_so[1..10] + ["DONE r 1"]
+  })
+}
+
+test "a step's tolerance is logged if it isn't the one that was declared" {
+  with_server(() => {
+    since = checkpoint()
+    declare_titanate()
+    set_tolerance(2, "0.4")
+    set_tolerance(4, "0.05")
+    for number in 1..=4 { _ = titanate_step(number, []) }
+    expect since.log_lines().filter(line => line.contains("tolerance")) == [
+      `info: tolerance used tolerance=0.40000 run="r" step=2 celsius=100.00`,
+      `info: tolerance used tolerance=0.40000 run="r" step=3 celsius=100.00`,
+    ]
   })
 }
 

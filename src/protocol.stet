@@ -101,8 +101,7 @@ pub fn confirmation(entry: Entry, run: Run) -> Text {
     :declare(name, _) => "OK RUN {name}\n"
     :change(name, :begin(step, _)) => "OK STEP {name} {step}\n"
     :change(name, :peak(step, number, _)) => "OK PEAK {name} {step} {number}\n"
-    :change(name, :end(step, _)) =>
-      "OK END {name} {step}\n{report_lines(name, step, run.ended[step - 1])}"
+    :change(name, :end(step, _)) => "OK END {name} {step}\n{report_lines(name, run, step)}"
     :change(name, :line(number, _)) => "OK LINE {name} {number}\n"
     :change(name, :tolerance(from, _)) => "OK TOLERANCE {name} {from}\n"
   }
@@ -115,38 +114,51 @@ pub fn status(name: Name, run: Run) -> Text {
   "OK STATUS {name} next PEAK {step} {scan.peaks.size + 1}\n"
 }
 
-pub fn report_lines(name: Name, step: Int, found: Findings) -> Text {
-  List.filled_by(line_count(found), at => report_line(name, step, found, at)).join("")
+pub fn report_lines(name: Name, run: Run, step: StepNumber) -> Text {
+  List.filled_by(line_count(run, step), at => report_line(name, run, step, at)).join("")
 }
 
-// A report has a heading, its peaks, perhaps a shift, its cell, its split lines, perhaps a
-// transition, and an end.
-pub fn line_count(found: Findings) -> Int {
-  report = found.sample
-  lines_before_cell(found) + report.split_lines.size + if report.is_transition() { 3 } else { 2 }
+// A report has a heading, perhaps a tolerance, its peaks, perhaps a shift, its cell, its split
+// lines, perhaps a transition, and an end.
+pub fn line_count(run: Run, step: StepNumber) -> Int {
+  report = run.ended[step - 1].sample
+  lines_before_cell(run, step)
+    + report.split_lines.size
+    + if report.is_transition() { 3 } else { 2 }
 }
 
-fn lines_before_cell(found: Findings) -> Int {
-  found.sent().peaks.size + if found.shift() is none { 1 } else { 2 }
+fn lines_before_peaks(run: Run, step: StepNumber) -> Int {
+  if run.changed_tolerance(step) is none { 1 } else { 2 }
+}
+
+fn lines_before_cell(run: Run, step: StepNumber) -> Int {
+  found = run.ended[step - 1]
+  lines_before_peaks(run, step)
+    + found.sent().peaks.size
+    + if found.shift() is none { 0 } else { 1 }
 }
 
 // One line of a report, counted from 0, so that a long one can be sent a little at a time.
-pub fn report_line(name: Name, step: Int, found: Findings, at: Int) -> Text {
-  require 0 <= at < line_count(found)
+pub fn report_line(name: Name, run: Run, step: StepNumber, at: Int) -> Text {
+  require 0 <= at < line_count(run, step)
 
+  found = run.ended[step - 1]
   report = found.sample
-  cell_at = lines_before_cell(found)
+  peaks_at = lines_before_peaks(run, step)
+  cell_at = lines_before_cell(run, step)
   if at == 0 {
     "REPORT {name} {step} {report.scan.temperature} {report.reference}\n"
-  } else if at <= found.sent().peaks.size {
-    peak_line(found, at)
+  } else if at < peaks_at {
+    "TOLERANCE {report.setup.tolerance}\n"
+  } else if at < peaks_at + found.sent().peaks.size {
+    peak_line(found, at - peaks_at + 1)
   } else if at < cell_at and found.shift() is some(measured) {
     shift_line(measured)
   } else if at == cell_at {
     cell_line(report)
   } else if report.split_lines.get(at - cell_at - 1) is some(line) {
     "SPLIT {describe_split(found, line)}\n"
-  } else if at < line_count(found) - 1 {
+  } else if at < line_count(run, step) - 1 {
     "TRANSITION {report.scan.temperature}\n"
   } else {
     "DONE {name} {step}\n"

@@ -67,6 +67,7 @@ data PrintedPeak { angle: Degrees, assignment: (Reflection, Degrees)? }
 data PrintedReport {
   temperature: Celsius,
   reference: Angstroms,
+  tolerance: Degrees? = none,
   peaks: List<PrintedPeak> = [],
   cell: (Angstroms, Angstroms)? = none,
   assigned_count: Int = 0,
@@ -84,8 +85,13 @@ fn read_report(text: Str) -> PrintedReport {
   }
 
   var at = 1
+  if lines[at] is ["TOLERANCE", tolerance] {
+    printed.tolerance = exact<Degrees>(tolerance)
+    at += 1
+  }
+
   while lines[at][0] is "ASSIGNED" | "UNASSIGNED" {
-    expect lines[at][1] == "{at}"
+    expect lines[at][1] == "{printed.peaks.size + 1}"
     printed.peaks.push(read_peak(lines[at]))
     at += 1
   }
@@ -226,11 +232,27 @@ test "the lines that are sent keep the rules, and say what the report says" (
   cell: Edge,
   temperature: Temperature,
   drawn: List<DrawnPeak>,
+  other_tolerance: Tolerance?,
 ) {
   peaks = drawn.filter_map(peak => place(peak, setup, cell))
   scan = report.Scan { temperature, peaks }
-  found = findings.conclude(setup, [], cell, scan, none)
-  printed = read_report(report_lines("si", 7, found))
+  declared = Setup { ..setup, tolerance: other_tolerance else setup.tolerance }
+  var si = Run.new(Declaration { setup: declared, cell })
+  if other_tolerance is not none { si.add(:tolerance(7, setup.tolerance)) }
+  for step in 1..=7 {
+    sent = if step == 7 { peaks[..] } else { [] }
+    si.add(:begin(step, temperature))
+    for i, angle in sent { si.add(:peak(step, i + 1, angle)) }
+    si.add(:end(step, sent.size))
+  }
+
+  printed = read_report(report_lines("si", si, 7))
+  if declared == setup {
+    expect printed.tolerance is none
+  } else {
+    expect printed.tolerance == Degrees(setup.tolerance)
+  }
+
   check_rules(setup, printed)
   check_cell(setup.wavelength, printed)
   check_says_the_same(printed, report.analyze(setup, cell, scan))

@@ -177,6 +177,14 @@ pub fn Run.is_new(self, change: Change) -> Bool fails Refusal {
   }
 }
 
+// The tolerance that an ended step was judged by, unless it's the one that was declared.
+pub fn Run.changed_tolerance(self, step: StepNumber) -> Tolerance? {
+  require step <= @ended.size
+
+  own = @ended[step - 1].sample.setup.tolerance
+  if own == @declaration.setup.tolerance { none } else { own }
+}
+
 // What the step after those that have ended is judged by.
 fn Run.next_setup(self) -> Setup {
   last = @ended.last()?.sample.setup else @declaration.setup

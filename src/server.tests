@@ -253,7 +253,10 @@ fn check_watchers(crowd: Crowd, shapes: Shapes) {
   }
 
   var expected = "OK WATCH big 1\n"
-  for i, ended in runs.get("big").ended { expected.add(protocol.report_lines("big", i + 1, ended)) }
+  for step in 1..=shapes.size {
+    expected.add(protocol.report_lines("big", runs.get("big"), step))
+  }
+
   expect heard == expected
 }
 

@@ -1,9 +1,8 @@
 // One client's conversation: the bytes that it has sent, and the text that it's owed. Nothing here
 // waits or touches a socket.
-import ./findings { Findings }
 import ./journal
 import ./protocol { Request }
-import ./run { Refusal, StepNumber }
+import ./run { Refusal, Run, StepNumber }
 import ./runs { Name, Runs }
 import ./step_log
 
@@ -15,16 +14,17 @@ const output_batch_size = 64 << 10
 // A watcher only has a place in the run, so it can fall any way behind without a queue growing.
 data Watch { name: Name, next_step: StepNumber, lines_done: Size = 0 }
 
-fn Watch.next_report(self, runs: Runs) -> read Findings? {
+// Its run, if that has a report for it.
+fn Watch.run_with_news(self, runs: Runs) -> read Run? {
   run = runs.get(@name) catch _ { panic("a run is never removed") }
-  run.ended.get(@next_step - 1)
+  if @next_step <= run.ended.size { run } else { none }
 }
 
-// Moves on by one line of `report`, which is its next, and returns that line.
-fn Watch.take_line(edit self, report: Findings) -> Text {
-  line = protocol.report_line(@name, @next_step, report, @lines_done)
+// Moves on by one line of its next report, which `run` has, and returns that line.
+fn Watch.take_line(edit self, run: Run) -> Text {
+  line = protocol.report_line(@name, run, @next_step, @lines_done)
   @lines_done += 1
-  if @lines_done == protocol.line_count(report) {
+  if @lines_done == protocol.line_count(run, @next_step) {
     @next_step += 1
     @lines_done = 0
   }
@@ -68,7 +68,7 @@ pub fn Session.withdraw_output(edit self) {
 pub fn Session.has_work(self, runs: Runs) -> Bool {
   @input.has('\n')
     or @input.size > max_line_size
-    or (@watch is some(watch) and watch.next_report(runs) is not none)
+    or (@watch is some(watch) and watch.run_with_news(runs) is not none)
 }
 
 // Whether nothing more will be added to the output.
@@ -82,9 +82,9 @@ pub fn Session.work(edit self, edit runs: Runs, allowance: Allowance) {
   input = replace(edit @input, [])
   var rest = input[..]
   while @output.size < output_batch_size {
-    if edit @watch is some(watch) and watch.next_report(runs) is some(report) {
+    if edit @watch is some(watch) and watch.run_with_news(runs) is some(run) {
       if @output.size >= allowance.output_size { break }
-      @output.add(watch.take_line(report))
+      @output.add(watch.take_line(run))
       continue
     }
 
@@ -138,9 +138,7 @@ fn Session.answer(edit self, edit runs: Runs, request: Request) -> Text {
     :add(entry) => {
       is_new = journal.add(edit runs, entry)
       run = runs.get(entry.run_name())
-      if is_new and entry is :change(name, :end(step, _)) {
-        step_log.write(name, step, run.ended[step - 1])
-      }
+      if is_new and entry is :change(name, :end(step, _)) { step_log.write(name, run, step) }
 
       protocol.confirmation(entry, run)
     }

@@ -1,9 +1,11 @@
 // Tells the operator's log what each step showed.
 import logging
 import ./findings { Findings }
+import ./run { Run, StepNumber }
 import ./shift { Shift }
 
-pub fn write(name: Str, step: Int, found: Findings) {
+pub fn write(name: Str, run: Run, step: StepNumber) {
+  found = run.ended[step - 1]
   report = found.sample
   fields: List<(LogLine, LogLine)> = [
     ("run", "{name}"),
@@ -11,6 +13,10 @@ pub fn write(name: Str, step: Int, found: Findings) {
     ("celsius", "{report.scan.temperature}"),
   ]
   with Log = logging.ExtraFields { fields } {
+    if run.changed_tolerance(step) is some(tolerance) {
+      logging.info("tolerance used", [("tolerance", "{tolerance}")])
+    }
+
     for i in 0..found.sent().peaks.size { write_peak(found, i) }
     if found.shift() is some(measured) { write_shift(measured) }
 
