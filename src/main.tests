@@ -762,6 +762,7 @@ fn restart() {
   kill()
   close("a")
   start([])
+  expect send("a", "") == ""
 }
 
 test "a tolerance applies from its step on, for watchers too, and in just its own run" {
@@ -910,6 +911,115 @@ test "a step's tolerance is logged if it isn't the one that was declared" {
       `info: tolerance used tolerance=0.40000 run="r" step=2 celsius=100.00`,
       `info: tolerance used tolerance=0.40000 run="r" step=3 celsius=100.00`,
     ]
+  })
+}
+
+test "whatever fails, a confirmed tolerance is kept" {
+  with_server(() => {
+    declare_titanate()
+    reply = simulate(() => send("b", "TOLERANCE r 1 0.4\n"))
+    power_loss()
+    start([])
+    close("a")
+    report = titanate_step(1)
+    expect is_wide(report) or (is_narrow(report) and not reply.starts_with("OK"))
+  })
+}
+
+test "a tolerance that there's no room for isn't used" {
+  with_server(() => {
+    declare_titanate()
+    if each(true, false) { set_disk_fault(:full) } else { runtime.simulate_memory_shortage(true) }
+    expect send("a", "TOLERANCE r 1 0.4\n") == "ERR full\n"
+    set_disk_fault(:ok)
+    runtime.simulate_memory_shortage(false)
+    wait(5s)
+    expect is_narrow(titanate_step(1))
+  })
+}
+
+test "a tolerance that races a step's end is either used or refused" {
+  with_server(() => {
+    declare_titanate()
+    _ = send("a", step(1, 100, tetragonal, name: "r").replace("END r 1 5\n", ""))
+    requests: List<Str> = ["TOLERANCE r 1 0.4\n", "END r 1 5\n"]
+    first = each(0, 1)
+    replies = simulate(only: [], () => {
+      tasks.map_index(2, i => send("{i}", requests[(first + i) % 2]))
+    })
+
+    report = reports_in(replies[1 - first])
+    expect replies[first] == if is_wide(report) { "OK TOLERANCE r 1\n" } else { "ERR conflict\n" }
+    expect is_wide(report) or is_narrow(report)
+    restart()
+    expect reports_in(send("a", "WATCH r 1\n")) == report
+  })
+}
+
+table Width | degrees: Str {
+  tight     | "0.01000"
+  declared  | "0.05000"
+  loose     | "0.10000"
+  wide      | "0.40000"
+}
+
+table Phase | peaks: List<Str> {
+  absent    | []
+  distorted | tetragonal
+  expanded  | ["21.860", "31.010", "38.312", "44.445", "50.114", "55.199"]
+}
+
+type RampStep = Int where 1 <= it <= 6
+type RampAction = set(RampStep, Width) | measure(Phase) | restart
+type Ramp = List<RampAction> where it.size <= 16
+
+// What was set for the highest step at or below this one, or else what was declared.
+fn width_of(confirmed: [(Int, Width)], number: Int) -> Width {
+  (_, width) = confirmed.filter(((from, _)) => from <= number).max_by(((from, _)) => from)
+    else return :declared
+  width
+}
+
+// The report that step `number` of r is owed, from a new run that's declared with this width.
+fn report_if_declared(width: Width, cell: Str, number: Int, phase: Phase) -> List<Text> {
+  name = "alone{number}"
+  _ = send("a", "RUN {name} P {cell} 1.540598 {width.degrees}\n")
+  var lines =
+    titanate_step(1, phase.peaks, name).map(line => line.replace("{name} 1", "r {number}"))
+  if width is not :declared { lines.insert(1, "TOLERANCE {width.degrees}") }
+  lines
+}
+
+test "on any ramp, a step says what a run that was declared with its tolerance would" (ramp: Ramp) {
+  with_server(() => {
+    var confirmed = List<(Int, Width)>(), reports = List<List<Text>>(), cell = "4.009"
+    declare_titanate()
+    for action in ramp {
+      match action {
+        :set(from, width) => {
+          changes_a_report = List.filled_by(reports.size, i => i + 1).any(ended => {
+            width_of([(from, width)] + confirmed, ended) != width_of(confirmed, ended)
+          })
+
+          if changes_a_report or confirmed.any(((other, own)) => other == from and own != width) {
+            expect send("a", "TOLERANCE r {from} {width.degrees}\n") == "ERR conflict\n"
+          } else {
+            set_tolerance(from, width.degrees)
+            confirmed.push((from, width))
+          }
+        }
+        :measure(phase) => {
+          number = reports.size + 1
+          report = titanate_step(number, phase.peaks)
+          expect report == report_if_declared(width_of(confirmed, number), cell, number, phase)
+          if report.any(line => line.starts_with("CELL")) { cell = "{edge_in(report)}" }
+          reports.push(report)
+        }
+        :restart => restart()
+      }
+    }
+
+    expect reports_in(send("watcher", "WATCH r 1\n")) == reports.join([])
   })
 }
 
