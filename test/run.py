@@ -1,6 +1,7 @@
 #!/usr/bin/env python3
 """Runs the built server on real sockets and a real disk: a whole heating run, which is checked
-against the rules from outside, and then the largest steps, known lines, many watchers and a kill."""
+against the rules from outside, and then the largest steps, known lines, changes of tolerance, many
+watchers and a kill."""
 import math
 import os
 import random
@@ -191,6 +192,25 @@ def most_known_lines():
     return found
 
 
+def planned_ramp():
+    """Tolerances are planned out of order for 100,000 steps, and the first 20 of those are full."""
+    rng = random.Random(6)
+    plan = {number: rng.randint(1, 500_000) / 1e5 for number in range(1, 100_001)}
+    plan.update({1: 0.00001, 2: 5})
+    talk(f"RUN ramp F 20 {COPPER} 0.05\n" + "".join(
+        f"TOLERANCE ramp {number} {plan[number]}\n" for number in rng.sample(list(plan), len(plan))
+    ))
+    found = reports(talk("".join(
+        step("ramp", number, 25, [rng.uniform(0.01, 179.99) for _ in range(1000)])
+        for number in range(1, 21)
+    )))
+    assert len(found) == 20
+    for number, report in enumerate(found, 1):
+        assert report["TOLERANCE"] == [[f"{plan[number]:.5f}"]]
+        check_rules(report, COPPER, plan[number])
+    return found
+
+
 def many_watchers():
     watchers = [connect() for _ in range(500)]
     talk("RUN busy F 4.2 1.54 0.1\n")
@@ -217,6 +237,7 @@ try:
     searched = timed("the longest searches", longest_searches)
     ceria = timed("a rising stage", rising_stage)
     crowded = timed("the most known lines", most_known_lines)
+    ramp = timed("a planned ramp", planned_ramp)
     timed("many watchers", many_watchers)
 
     # A second server can't use the same journal.
@@ -230,6 +251,7 @@ try:
     assert reports(talk("WATCH large 1\n")) == large
     assert reports(talk("WATCH moved 1\nWATCH dense 1\n")) == searched
     assert reports(talk("WATCH ceria 1\nWATCH crowded 1\n")) == ceria + crowded
+    assert reports(talk("WATCH ramp 1\n")) == ramp
 
     servers[-1].terminate()
     assert servers[-1].wait(timeout=30) == 0
