@@ -1238,6 +1238,27 @@ test "a line that's declared in an earlier build's run only changes the step tha
   })
 }
 
+const ramp_files = embed "golden/ramp/data/"
+const ramp_replies: Str = embed "golden/ramp/replies.txt"
+
+test "the tolerances that an earlier build used or planned stay as they were" {
+  with_saved_journal(ramp_files, () => {
+    start([])
+    expect send("a", "WATCH r 1\nSTATUS r\n") == ramp_replies
+    expect reports_in(send("b", step(7, 100, [], name: "r")))[1] == "TOLERANCE 0.40000"
+  })
+}
+
+test "a tolerance that's set in an earlier build's run only changes the step that was left open" {
+  with_saved_journal(saved_files, () => {
+    start([])
+    expect send("a", "TOLERANCE si 4 5\nTOLERANCE si 5 5\n") == "ERR conflict\nOK TOLERANCE si 5\n"
+    restart()
+    expect export_saved_runs("b").lines() == saved_replies.lines()
+    expect reports_in(send("c", "END si 5 2\n"))[1] == "TOLERANCE 5.00000"
+  })
+}
+
 test "the server won't start on a journal that's damaged or cut short" {
   with_saved_journal(saved_files, () => {
     var journal = read_file_bytes("data/journal.0") else panic("it has just been written")

@@ -20,3 +20,5 @@ garnet/ has the same three things, from the build of commit 49f37f8. Its run has
 moved/ has them from the build of commit 424be13, which saves the cell that a step has moved to. Its runs take such a cell past strays, with a split line, and in place of a wrong one.
 
 known/ has them from the build of commit 5f20419, which saves known lines. Its runs have lines that came late, a tie, a repeat, a shift, both reasons for no shift, and a cell that was found from corrected peaks.
+
+ramp/ has them from the build of commit 23b174b, which saves changes of tolerance. Its run has some that were planned out of order, one that was set inside its step and one after it, a cell that was found by a wider one, and one for the step that comes next.

@@ -1,0 +1,2 @@
+
+2085788104 1486 51 1 15
