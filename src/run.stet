@@ -180,6 +180,14 @@ pub fn Run.is_new(self, change: Change) -> Bool fails Refusal {
 // The tolerance that an ended step was judged by, unless it's the one that was declared.
 pub fn Run.changed_tolerance(self, step: StepNumber) -> Tolerance? {
   require step <= @ended.size
+  claim match result {
+    some(own) => own != @declaration.setup.tolerance
+      and is_setup_of(@declaration, @tolerances, step, Setup {
+        ..@declaration.setup,
+        tolerance: own,
+      })
+    none => is_setup_of(@declaration, @tolerances, step, @declaration.setup)
+  }
 
   own = @ended[step - 1].sample.setup.tolerance
   if own == @declaration.setup.tolerance { none } else { own }
@@ -187,15 +195,19 @@ pub fn Run.changed_tolerance(self, step: StepNumber) -> Tolerance? {
 
 // What the step after those that have ended is judged by.
 fn Run.next_setup(self) -> Setup {
+  claim is_setup_of(@declaration, @tolerances, @ended.size + 1, result)
+
   last = @ended.last()?.sample.setup else @declaration.setup
   Setup { ..last, tolerance: @tolerances.get(@ended.size + 1) else last.tolerance }
 }
 
 // The cell that the open step has moved to, if it were to end now.
 pub fn Run.find_moved_cell(self) -> Edge? {
-  // The search sees just the peaks that the step will be judged by.
-  claim before search.find_moved_cell(_, _, scan) {
-    @open is some(sent) and scan == findings.sample_scan(@declaration.setup, @known_lines, sent)
+  // The search sees just the tolerance and the peaks that the step will be judged by.
+  claim before search.find_moved_cell(searched, _, scan) {
+    is_setup_of(@declaration, @tolerances, @ended.size + 1, searched)
+      and @open is some(sent)
+      and scan == findings.sample_scan(@declaration.setup, @known_lines, sent)
   }
 
   setup = @next_setup()
@@ -270,4 +282,22 @@ pub fn Run.add(edit self, change: Change, moved_to: Edge? = none) {
     :line(_, line) => @known_lines.push(line)
     :tolerance(from, tolerance) => @tolerances[from] = tolerance
   }
+}
+
+// ## What a change of tolerance can't do
+
+// Whatever was set later, each assigned peak is within its own step's tolerance of its prediction.
+pub proof fn assigned_within_own_tolerance(run: Run, step: StepNumber, own: Setup, peak: Size) {
+  require step <= run.ended.size and is_setup_of(run.declaration, run.tolerances, step, own)
+  require peak < run.ended[step - 1].sent().peaks.size
+  claim if run.ended[step - 1].verdict(peak) is :assigned(_, predicted) {
+    (predicted - run.ended[step - 1].sent().peaks[peak]).abs() <= own.tolerance
+  }
+}
+
+// Until the first step that a tolerance is set for, a run is judged as it was declared.
+pub proof fn as_declared_until_set(run: Run, step: StepNumber) {
+  require step <= run.ended.size and every from, _ in run.tolerances { from > step }
+  claim run.ended[step - 1].sample.setup == run.declaration.setup
+  claim run.changed_tolerance(step) is none
 }
