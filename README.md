@@ -5,7 +5,7 @@ A TCP server for in-situ powder diffraction. Acquisition software streams the pe
     stet build
     tmp/main --listen 127.0.0.1:7000 --data data
 
-There's no sign-in, so listen only on this machine or a network that you trust. Each step's assignments, taken peaks, shift, cell and transition are logged to standard error.
+There's no sign-in, so listen only on this machine or a network that you trust. Each step's changed tolerance, assignments, taken peaks, shift, cell and transition are logged to standard error.
 
 ## An example
 Barium titanate, with its 200 line split. Run this in bash:
@@ -36,6 +36,7 @@ A request is a line of words, and gets one `OK …` or `ERR …` line, in order.
 | `PEAK name step number angle` | Adds the step's next peak, of up to 1,000 |
 | `END name step count` | Ends the step, which has to have that many peaks. Its report follows the `OK` |
 | `LINE name number kind spacing expansion window` | Adds the run's next [known line](#known-lines), of up to 200 |
+| `TOLERANCE name step tolerance` | [Changes the run's tolerance](#changing-the-tolerance) from that step on |
 | `STATUS name` | Says where to resume: `OK STATUS name next STEP 3`, or `OK STATUS name next PEAK 3 5` inside a step |
 | `WATCH name step` | Sends the reports from that step on, and each new one as its step ends |
 
@@ -57,6 +58,7 @@ Of several, the one with the most hits is taken, and then the one with the small
 | A report's line | What it says |
 |-|-|
 | `REPORT name step temperature reference` | `reference` is the cell that predicted the positions. It's normally the refined one |
+| `TOLERANCE t` | Only if the step's tolerance differs from the one in `RUN` |
 | `ASSIGNED number angle h k l predicted`, `KNOWN number angle line position` or `UNASSIGNED number angle` | One for each peak, with its angle as it was sent |
 | `SHIFT s count` or `NOSHIFT count` | Only if the run has a `standard` line. `count` is how many peaks those took |
 | `CELL edge error assigned` or `NOCELL assigned` | The error is one standard deviation |
@@ -76,6 +78,19 @@ An `OK` means that the request is on disk. Anything may be sent again, and gets 
 | `down` | The disk failed. What wasn't confirmed may or may not be saved, so reconnect and resume |
 | `busy` | 500 clients are watching already. The connection is closed, so watch on one that isn't sending peaks |
 | `syntax`, `too-long` | The line isn't a request, or is over 512 bytes. The connection is closed |
+
+## Changing the tolerance
+To follow a run at 0.05°, and use 0.4° for steps 30 to 39, near its transition:
+
+    RUN bto P 4.009 1.540598 0.05
+    TOLERANCE bto 30 0.4
+    TOLERANCE bto 40 0.05
+
+Each is answered `OK TOLERANCE name step`, and has the range and rounding of `RUN`'s tolerance. A step's tolerance is the one that was set for the highest step number at or below its own, or else the one in `RUN`. It's used in matching, in splits and in the search for a moved cell. The last cell carries over as usual, and known lines keep their own windows.
+
+You may give the steps in any order, and at any time until a step's `END`. Two things get `ERR conflict`, and change nothing:
+- **Another tolerance for a step that has ended,** since its report has been given. Set it from the next step instead.
+- **A second, different tolerance for the same step number,** even if that step hasn't begun. A mistyped one can only be put right from the step after it.
 
 ## Known lines
 Declare the lines that aren't your sample's. Here ceria is in a corundum holder, with platinum as a standard, on a stage that has risen:
@@ -124,9 +139,11 @@ Of the sample's peaks, in every report that the server makes (src/report.stet):
 - There's a cell only if at least three peaks are assigned, and it's the fit of just those peaks. With three or more, there's none only if the fit's edge is outside 1 to 100 Å, or its edge or error is too large to write or isn't a number.
 
 Of the runs in memory (src/run.stet, src/runs.stet, src/moved.stet):
-- A new run, or a run's next step, peak, end or known line, is accepted. So is a repeat, and everything else is refused. Neither a repeat nor a refusal changes anything.
+- A new run, or a run's next step, peak, end or known line, is accepted. So is the first tolerance that's set for a step, unless that step has ended with another. So is a repeat, and everything else is refused. Neither a repeat nor a refusal changes anything.
 - The runs hold all that was accepted, and nothing else. A step ends with the very temperature and peaks that were accepted for it, and as many as its sender counted.
-- An entry leaves the other runs alone, and never changes a step that has ended, even if it's a known line. A step is judged by the known lines that the run had when it ended.
+- An entry leaves the other runs alone, and never changes a step that has ended, even if it's a known line or a tolerance. A step is judged by the known lines that the run had when it ended.
+- A step is judged by the tolerance that was set for the highest step at or below it, or else the declared one, and the search is given the same. Every assigned peak is within that tolerance of its predicted position.
+- A run with no tolerance set is judged by just what was declared. That its replies are worded as before is only tested.
 - A step's followed cell is what comes of starting from the run's last cell, or else the declared one, and matching again from the refined cell, up to a limit. That the limit is seven times is only tested. A step with no cell is judged by that last cell itself.
 - A step only takes another cell if it's refined, is within 2% of the last, and has the hits that are listed above. So it never gives up the followed cell for one that hits no more lines. If the search offers such a cell, it's taken. That the search finds one, and the best, is only tested.
 
@@ -149,13 +166,14 @@ The proofs stop at these places:
 - That a cell that moves by under 1 part in 5N is followed, on exact patterns up to 140°.
 - That the search finds the best cell, compared with trying every edge on small steps. That it finds a cell within 2% from its lowest 5 to 1,000 lines, and from a noisy pattern with strays and missing lines.
 - Known lines' positions, the shift and the corrections, which are compared with plain formulas. On drawn steps, a report's text is compared with that of a run that has no known lines, and is sent just the corrected peaks.
+- That on a drawn ramp of tolerances, with restarts, each report's text is that of a run that was declared with the step's tolerance, apart from its `TOLERANCE` line.
 - Reading requests, and the wording of replies and the log. On drawn steps, a report's text is read back, checked against the rules, and compared with the report.
 - That what was confirmed or reported survives a crash, a power failure or a failing disk, in simulation, and that a journal that was damaged after a clean stop is refused.
-- That a record reads back as it was saved, and that the journals of earlier builds still give the same reports, on the fourteen runs in src/golden/. A change to the analysis, other than to the search, that none of those notices could still alter other past reports.
+- That a record reads back as it was saved, and that the journals of earlier builds still give the same reports, on the fifteen runs in src/golden/. A change to the analysis, other than to the search, that none of those notices could still alter other past reports.
 - Resuming after a connection is cut at any byte, and clients that send at the same time.
 - That watchers get each step once and in order, compared with a model, and that one that stops reading holds nobody up. That a crowd of them can't keep the acquisition from connecting, and is owed little text at a time.
 - That a full disk or full memory refuses new entries and loses nothing.
-- The built program, through a noisy 200-step run, the largest steps, the longest searches, a rising stage, 200 known lines on a full step, 500 watchers and a kill (test/run.py), with its memory full (test/memory.py), and beside 500 watchers that ask for the largest reports and don't read (test/watchers.py). These need Python.
+- The built program, through a noisy 200-step run, the largest steps, the longest searches, a rising stage, 200 known lines on a full step, 100,000 planned tolerances, 500 watchers and a kill (test/run.py), with its memory full (test/memory.py), and beside 500 watchers that ask for the largest reports and don't read (test/watchers.py). These need Python.
 
 The ranges of names and numbers are checked at run time, as a request or a journal's record is read.
 
