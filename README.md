@@ -92,6 +92,8 @@ You may give the steps in any order, and at any time until a step's `END`. Two t
 - **Another tolerance for a step that has ended,** since its report has been given. Set it from the next step instead.
 - **A second, different tolerance for the same step number,** even if that step hasn't begun. A mistyped one can only be put right from the step after it.
 
+`STATUS` doesn't show tolerances, so after a lost connection, send again any that weren't confirmed, before you end their steps.
+
 ## Known lines
 Declare the lines that aren't your sample's. Here ceria is in a corundum holder, with platinum as a standard, on a stage that has risen:
 
