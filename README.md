@@ -129,9 +129,9 @@ After the `OK` lines, it prints:
 
 ## What's proved
 Of known lines (src/known.stet, src/shift.stet, src/screening.stet, src/findings.stet):
-- A line takes at most one peak, within its window and never a repeat, and no peak is taken twice. A line only passes over such a peak if one of the two has gone to a pair that comes first, by the order above.
-- The sample's peaks are just those that weren't taken, aren't repeats and stay in range, in their order and corrected. A step's cell, splits and transition are what those would give alone, and the search is given the same peaks. With no known lines, they're the peaks that were sent.
-- A step's shift is measured exactly when the run has a standard line. Its count is of just the peaks that standards took, and nothing is corrected unless there are two or more and s is from -1 to 1. That there's then always a shift is only tested.
+- A line takes at most one peak, within its window and never a repeat, and no peak is taken twice. The closest pairs are settled first, as described above.
+- The sample's peaks are just those that weren't taken, aren't repeats and stay in range, in their order and corrected. A step's cell, splits and transition are what those would give alone, and the search is given the same peaks. With no known lines, the sample has every peak that was sent.
+- A step gets `SHIFT` or `NOSHIFT` exactly when the run has a standard line, and its count is of the peaks that standards took. Nothing is corrected unless they took two or more and s is from -1 to 1. That there's then always a shift is only tested.
 - With its correction added back, a predicted position is within the tolerance of the angle that was sent.
 
 Of the sample's peaks, in every report that the server makes (src/report.stet):
@@ -141,26 +141,27 @@ Of the sample's peaks, in every report that the server makes (src/report.stet):
 - There's a cell only if at least three peaks are assigned, and it's the fit of just those peaks. With three or more, there's none only if the fit's edge is outside 1 to 100 Å, or its edge or error is too large to write or isn't a number.
 
 Of the runs in memory (src/run.stet, src/runs.stet, src/moved.stet):
-- A new run, or a run's next step, peak, end or known line, is accepted. So is the first tolerance that's set for a step, unless that step has ended with another. So is a repeat, and everything else is refused. Neither a repeat nor a refusal changes anything.
+- The runs accept just these: a new run; a run's next step, peak, end or known line; the first tolerance that's set for a step, unless that step has ended with another; and a repeat. Neither a repeat nor a refusal changes anything. That the server never answers `ERR full` or `ERR down` without cause is only tested.
 - The runs hold all that was accepted, and nothing else. A step ends with the very temperature and peaks that were accepted for it, and as many as its sender counted.
-- An entry leaves the other runs alone, and never changes a step that has ended, even if it's a known line or a tolerance. A step is judged by the known lines that the run had when it ended.
+- A request leaves the other runs alone, and never changes a step that has ended, even if it's a known line or a tolerance. A step is judged by the known lines that the run had when it ended.
 - A step is judged by the tolerance that was set for the highest step at or below it, or else the declared one, and the search is given the same. Every assigned peak is within that tolerance of its predicted position.
-- A run with no tolerance set is judged by just what was declared. That its replies are worded as before is only tested.
-- A step's followed cell is what comes of starting from the run's last cell, or else the declared one, and matching again from the refined cell, up to a limit. That the limit is seven times is only tested. A step with no cell is judged by that last cell itself.
-- A step only takes another cell if it's refined, is within 2% of the last, and has the hits that are listed above. So it never gives up the followed cell for one that hits no more lines. If the search offers such a cell, it's taken. That the search finds one, and the best, is only tested.
+- A run that's never sent `TOLERANCE` is judged by the tolerance in `RUN`. That its replies read as they did before there was such a request is only tested.
+- A step is first matched from the run's last cell, or else the declared one, and then again from its refined cell until that settles or a limit is reached. That the limit is seven times is only tested. A step with no cell is matched from the last cell.
+- A step only takes another cell if it's refined, is within 2% of the last, and has the hits that are listed above. So it never gives up the followed cell for one that hits no more lines.
 
 Of saving (src/journal.stet, src/server.stet):
-- An entry is added to a run only once the journal has taken it. One that's refused or repeated changes neither.
-- A step's end is journaled with the cell that the search offered it. A restart offers it the cell that it reads from the journal, and never searches.
-- No reply or report is sent until the journal has confirmed that all its entries are on disk, apart from `ERR down`.
+- A request changes a run only once the journal has taken it. One that's refused or repeated changes neither.
+- A restart never searches for a moved cell. It only reads one from the journal.
+- No reply or report is sent until the journal has confirmed that all it has taken is on disk, apart from `ERR down`.
 
 Of watchers (src/server.stet):
-- A round of the event loop only frees a watcher's place on the news that its socket has closed. That every watcher is given a place, and only 500 are, is only tested.
+- A watcher's place is only freed once its connection has closed. That every watcher is given a place, and that there are only 500, is only tested.
 
 The proofs stop at these places:
 - **Floating point.** Bragg's law, which predicts a position and says which lines are beside a peak, is only tested. So are the least-squares sums, a known line's position, and the arithmetic of the shift and its correction.
+- **Finding a moved cell.** The proofs say which cells a step may take, and not that it gets the right one. That the search starts from the last cell, that it finds the best, and that the step then takes it, before or after a restart, are only tested. A followed cell [can be wrong](#the-protocol) and still keep every rule above.
 - **Text.** The proofs begin after a request has been read, and end before a reply is worded. The peak numbers in a `SPLIT` line are part of the wording.
-- **Restarts.** A record that can't be replayed is never passed off as replayed, but that a restart ends up with the same runs is only tested. Keeping what was synced is up to `server/wal` and the disk.
+- **Restarts.** A record that's read from the journal is never skipped, but that a restart gives the same runs and reports is only tested. Keeping the records is up to `server/wal` and the disk. After a crash, a journal that has lost its end still opens, without the steps that were there.
 - **Panics.** The proofs cover calls that return. That taking and correcting peaks, the analysis and the search for a cell always do is only tested, though finding h, k and l is tried on every line that a run can reach. A panic would stop the server.
 
 ## What's only tested
