@@ -1,5 +1,32 @@
 # Reviews
 
+## 2027-01-07, second review, of commit 394462e
+This one looked where the review below didn't. The code is the same, so that one's bugs and gaps still stand. One more small bug was found, which takes a crowd of misbehaving watchers and a low memory limit. Nothing that was confirmed was lost, and nothing panicked.
+
+### Bug
+1. **Watchers that also send requests can get the acquisition refused.**
+   - Input: start with `STET_MEMORY=64M`, and send `RUN r F 5.4116 1.540598 0.1` and one step of six peaks. Each of 500 connections sends `WATCH r 1` and then 20,000 lines of `STATUS r`, reads every reply, and stays open. The acquisition then sends `STEP r 2 25`.
+   - Right: `OK STEP r 2`. By rule 7 in NOTES.md, a watcher can't hold up the acquisition, and NOTES.md says that all 500 take about 5 MB. They've added nothing to any run, and are owed nothing.
+   - Seen: `ERR full`, with 40 MB in use, and the same after 70 idle seconds. The step was accepted once they had closed. If they don't read, they take over 90 MB, and the step is refused at `128M` too. With 100 lines each, they take 5 MB and nothing is refused.
+
+### For the owner to decide
+These gaps were each tried, and could hurt a user. The rules allow them, or they come from the server's libraries.
+
+1. **Steps of noise can lose the cell for the rest of the run.** `I 12 1.540598 0.4` was sent its lowest 20 exact lines, then 50 steps of ten random peaks from 10° to 90°, as a molten sample might give, and then the exact lines ten more times. Nearly every step of noise got a `CELL`, and the next carried on from it. Of 100 such runs, 39 never came back to 12 Å, and one ended at `CELL 12.605376 0.020426 10`. At 0.2° one was lost, and at 0.1° none. A real jump of over 2% is lost too: after 4.0 Å, six steps of 4.09 Å each gave `NOCELL 0` at 0.1°. Only a new run helps, which cuts the series in two. Should a request be able to set the cell?
+2. **A step that's measured again can end as a mix of two scans.** In `F 5.4116 1.540598 0.3`, step 1 began at 25 °C with 28.546, 33.08 and 47.482. It was then sent whole, without waiting, at 300 °C with 28.447, 32.965, 47.311, 56.133, 58.868 and 69.144. `STEP` and three peaks got `ERR conflict`, but the other three and `END` were accepted. The report, which stands for good and gives watchers no warning, is `CELL 5.425524 0.003523 6` at 25 °C, where the two scans have 5.4116 and 5.43. Should an open step be discardable?
+3. **A standard that takes the sample's peak spoils the shift, and so the cell.** README.md only warns that the peak is taken. Ceria's lowest nine lines (5.4116 Å), with silicon's lowest three declared as standards at a window of 0.3° but absent, gave `SHIFT 0.17972 3` and `CELL 5.420530 0.001680 6`, though nothing was displaced. One standard line that's declared under two numbers does the like: 3.1355 Å at 0.2° took both 28.443 and ceria's 28.546, and gave `SHIFT 0.05324 2`. Neither can be withdrawn.
+4. **After a crash, a full disk stops even `STATUS`.** With every write failing for lack of space, a server that had been killed started, and answered `ERR down` to `STATUS` and to each step. After a clean stop it answers `STATUS`, and says `ERR full`. The journal's library needs room for a copy of the whole journal after a crash. The log says so, but README.md doesn't.
+5. **A slow watcher is dropped while it's still reading.** With 20,000 reports of 1.5 KB to catch up on, one that read a report a second was reset within 150 s, and one that read two a second got them all. NOTES.md only speaks of one that takes nothing for a minute. It can resume, but has to know to.
+6. **With few file descriptors, watchers keep the acquisition out.** Under a hard limit of 256, it wasn't answered behind 300 watchers until they closed. A soft limit is raised by the server itself.
+
+### What else was tried
+All on the built server, with no other fault found.
+- The search, against a separate program that tries every edge within 2%, on 10,846 steps with peaks below 160°. They had missing lines, strays, splits, hits at just half the tolerance, moves of just 2%, and tolerances from 0.00001° to 5°. Every cell agreed, and 4,204 of them were moved ones.
+- Upgrades from the builds of a329f41, 49f37f8, e96689c and 30bbb98, after a kill and after a stop, with 200 drawn runs each and names of every length. No report changed. Going back exits with 4 and leaves the runs intact. The last two builds answer new runs just as today's does (rule 14).
+- Writes and syncs that fail, briefly or for good, with no space, an I/O error or a read-only disk, and a limit on the file's size. Every confirmed step was there after a restart.
+- Times. The slowest `END` took 0.19 s, and a restart with 200,000 peaks under 1 s. Behind 500 watchers reading steps of 500 split lines, a request took 30 ms on average, and 1 s at worst.
+- A log that's unread, closed or full, SIGHUP and SIGINT, odd options and folders, IPv6, slow watchers that have shut their side down, the largest step number, and ties in rounding.
+
 ## 2027-01-07, of commit 2cb6cb1
 Two small bugs, both with a peak above 165°, where a diffractometer hardly measures. Nothing was found in `TOLERANCE`, and nothing panicked.
 
