@@ -1023,6 +1023,59 @@ test "on any ramp, a step says what a run that was declared with its tolerance w
   })
 }
 
+// ## A step that's measured again
+
+const cold_scan: List<Str> = ["28.546", "33.08", "47.482", "56.341"]
+const hot_scan: List<Str> = ["28.447", "32.965", "47.311", "56.133", "58.868", "69.144"]
+
+// Leaves step 1 of r open, with three peaks of the cold scan.
+fn begin_cold_scan() {
+  declare_ceria("r", [], "0.3")
+  expect not send("a", step(1, 25, cold_scan[..3], name: "r").replace("END r 1 3\n", ""))
+    .contains("ERR")
+}
+
+test "a second scan can't add to the open step or end it, until the saved STEP is repeated" {
+  with_server(() => {
+    begin_cold_scan()
+    expect send("watcher", "WATCH r 1\n") == "OK WATCH r 1\n"
+    expect send("a", step(1, 300, hot_scan, name: "r")) == "ERR conflict\n".repeat(8)
+    expect send("watcher", "") == ""
+    expect send("a", "STATUS r\nEND r 1 3\n") == "OK STATUS r next PEAK 1 4\nERR conflict\n"
+
+    expect send("a", "STEP r 1 25\n") == "OK STEP r 1\n"
+    expect reports_in(send("a", "END r 1 3\n")).has("CELL 5.411617 0.000010 3")
+    expect ceria_step("r", 2, hot_scan, temperature: 300).has("CELL 5.429991 0.000016 6")
+  })
+}
+
+test "a peak that disagrees stops just its own connection, and just for that step" {
+  with_server(() => {
+    begin_cold_scan()
+    expect send("a", step(1, 25, hot_scan, name: "r"))
+      == "OK STEP r 1\n{"ERR conflict\n".repeat(7)}"
+    expect send("a", "PEAK r 1 1 28.546\nPEAK r 1 4 56.341\n") == "OK PEAK r 1 1\nERR conflict\n"
+    expect with_lines("other", [], hot_scan, "0.3").has("CELL 5.429991 0.000016 6")
+
+    expect send("b", "PEAK r 1 4 56.341\n") == "OK PEAK r 1 4\n"
+    ending = send("b", "END r 1 4\n")
+    expect reports_in(ending).has("CELL 5.411603 0.000011 4")
+    expect send("a", "END r 1 4\n") == ending
+  })
+}
+
+test "neither a resend nor a conflict with a step that has ended stops the open one" {
+  with_server(() => {
+    begin_cold_scan()
+    replies = send("a", step(1, 25, cold_scan, name: "r"))
+    expect not replies.contains("ERR") and reports_in(replies).has("CELL 5.411603 0.000011 4")
+
+    expect send("a", "STEP r 2 300\nPEAK r 1 1 28.447\n") == "OK STEP r 2\nERR conflict\n"
+    rest = step(2, 300, hot_scan, name: "r").replace("STEP r 2 300\n", "")
+    expect reports_in(send("a", rest)).has("CELL 5.429991 0.000016 6")
+  })
+}
+
 // ## Several runs and watchers
 
 type Sample = first | second
