@@ -19,6 +19,7 @@
 12. Declaring a line or setting a tolerance never changes a report that I've been given, even after a restart.
 13. A step's tolerance is the one that was set for the highest step number at or below its own, or else the one in `RUN`.
 14. A run that's never sent `TOLERANCE` is answered just as it was before there was such a request.
+15. A connection that's been told that its scan disagrees with the open step can't add to that step or end it, until it repeats the saved `STEP`.
 
 ## Other rules that a user would notice
 - A line's position is predicted from the run's latest cell (at first, the declared one), and then from the step's own refined cell until that settles, unless the step takes another cell.
@@ -38,6 +39,7 @@
 - Known lines take peaks by their angles as sent, so a window has to cover the shift, even a holder's. A standard line that's out of reach still gives its steps a `SHIFT` or `NOSHIFT` line.
 - The limits of -1 and 1 apply to the rounded shift, which is also the one that corrects the peaks. With a correction added back, a predicted position can be outside 0° to 180°.
 - A fit outside 1 to 100 Å is reported as `NOCELL`. After a step with no cell, the next is matched from the last cell that there was.
+- An `END` with too small a count gets `ERR conflict`, but doesn't stop its connection from carrying on. Once a `STEP` or `PEAK` has stopped it, even a peak or an `END` that would be out of order gets `ERR conflict`.
 - The temperature may hold or fall, and a step may have no peaks.
 - The journal holds what was sent, and any other cell that a step took. Reports aren't saved, and a restart works them out again without searching. So the search may change, but to keep rule 5, any other change to the analysis may only apply to new steps, and the journal would have to say where it begins.
 - Once a step has taken another cell, a build from before the search won't start on that journal, and exits with 4. Nor will a build from before known lines, once one has been declared, or one from before `TOLERANCE`, once that has been accepted.

@@ -73,11 +73,24 @@ An `OK` means that the request is on disk. Anything may be sent again, and gets 
 | `invalid FIELD` | That field is malformed or out of range |
 | `unknown-run` | The run hasn't been declared |
 | `out-of-order` | Something that comes before it is missing |
-| `conflict` | It disagrees with what the run already has |
+| `conflict` | It disagrees with what the run already has, or [its scan did](#measuring-a-step-again) |
 | `full` | The disk or the memory is full, and nothing was saved |
 | `down` | The disk failed. What wasn't confirmed may or may not be saved, so reconnect and resume |
 | `busy` | 500 clients are watching already. The connection is closed, so watch on one that isn't sending peaks |
 | `syntax`, `too-long` | The line isn't a request, or is over 512 bytes. The connection is closed |
+
+## Measuring a step again
+An open step can't be discarded. Once a connection has had `ERR conflict` for a `STEP` or `PEAK` of a run's open step, its `END` and its further peaks for that step get `ERR conflict` too, and change nothing. That lasts until it repeats that `STEP` with the saved temperature, or the step has ended. Repeats of what's saved still get `OK`, and other connections aren't affected.
+
+**To go on, end the first scan as it stands, and send the second as the next step.** If step 1 began at 25 °C, and `STATUS r` says `next PEAK 1 4`:
+
+    STEP r 1 25
+    END r 1 3
+    STEP r 2 300
+
+If you no longer know the saved temperature, send that `END` on a new connection.
+
+**A scan that agrees with all that's saved can't be told from a resend,** so its further peaks are added to the step. So are those of a second scan that's resumed on a new connection from where `STATUS` says.
 
 ## Changing the tolerance
 To follow a run at 0.05°, and use 0.4° for steps 30 to 39, near its transition:
@@ -149,6 +162,9 @@ Of the runs in memory (src/run.stet, src/runs.stet, src/moved.stet):
 - A step is first matched from the run's last cell, or else the declared one, and then again from its refined cell until that settles or a limit is reached. That the limit is seven times is only tested. A step with no cell is matched from the last cell.
 - A step only takes another cell if it's refined, is within 2% of the last, and has the hits that are listed above. So it never gives up the followed cell for one that hits no more lines.
 
+Of a step that's measured again (src/disputes.stet, src/session.stet):
+- A request that gives the open step another temperature, or another angle for a saved peak, is refused. That connection's requests for the step then change nothing, until it repeats the saved `STEP`. The rule refuses nothing else. That the refusal reads `ERR conflict`, and that each connection keeps its own record from one request to the next, are only tested.
+
 Of saving (src/journal.stet, src/server.stet):
 - A request changes a run only once the journal has taken it. One that's refused or repeated changes neither.
 - A restart never searches for a moved cell. It only reads one from the journal.
@@ -173,6 +189,7 @@ The proofs stop at these places:
 - Reading requests, and the wording of replies and the log. On drawn steps, a report's text is read back, checked against the rules, and compared with the report.
 - That what was confirmed or reported survives a crash, a power failure or a failing disk, in simulation, and that a journal that was damaged after a clean stop is refused.
 - That a record reads back as it was saved, and that the journals of earlier builds still give the same reports, on the fifteen runs in src/golden/. A change to the analysis, other than to the search, that none of those notices could still alter other past reports.
+- That a step is the scan of whoever ended it, on drawn scans that are sent whole, and that two clients' drawn requests are answered as a plain model says.
 - Resuming after a connection is cut at any byte, and clients that send at the same time.
 - That watchers get each step once and in order, compared with a model, and that one that stops reading holds nobody up. That a crowd of them can't keep the acquisition from connecting, and is owed little text at a time.
 - That a full disk or full memory refuses new entries and loses nothing.
@@ -181,4 +198,4 @@ The proofs stop at these places:
 The ranges of names and numbers are checked at run time, as a request or a journal's record is read.
 
 ## Where things are
-In src/, **lattice**, **matching**, **refine** and **report** analyze a step. Before that, **screening** picks out the sample's peaks, by what **known** takes and **shift** corrects, and **findings** joins the two for the report. **moved** has the rule for taking another cell, which **search** and **sweep** look for. **run** and **runs** hold the state, and **journal** saves it. **protocol** and **session** handle one client's lines, and **server** is the event loop.
+In src/, **lattice**, **matching**, **refine** and **report** analyze a step. Before that, **screening** picks out the sample's peaks, by what **known** takes and **shift** corrects, and **findings** joins the two for the report. **moved** has the rule for taking another cell, which **search** and **sweep** look for. **run** and **runs** hold the state, and **journal** saves it. **protocol** and **session** handle one client's lines, **disputes** keeps a second scan out of the open step, and **server** is the event loop.

@@ -115,7 +115,7 @@ test "whatever fails, a confirmed peak is kept" {
     power_loss()
     start([])
     for n in 1..=confirmed { expect send("b", "PEAK si 1 {n} 99\n") == "ERR conflict\n" }
-    expect send("b", "PEAK si 1 1 10\nPEAK si 1 2 20\nSTATUS si\n")
+    expect send("c", "PEAK si 1 1 10\nPEAK si 1 2 20\nSTATUS si\n")
       == "OK PEAK si 1 1\nOK PEAK si 1 2\nOK STATUS si next PEAK 1 3\n"
   })
 }

@@ -33,6 +33,8 @@ pub fn Runs.get(self, name: Name) -> read Run {
   @by_name.get(name) else fail Refusal.unknown_run
 }
 
+pub spec fn Runs.find(self, name: Text) -> Run? { @by_name.get(name) }
+
 // Whether the entry's run has just what the entry says.
 pub spec fn Runs.holds(self, entry: Entry) -> Bool {
   match entry {

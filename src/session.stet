@@ -1,5 +1,6 @@
 // One client's conversation: the bytes that it has sent, and the text that it's owed. Nothing here
 // waits or touches a socket.
+import ./disputes { Disputes }
 import ./journal
 import ./protocol { Request }
 import ./run { Refusal, Run, StepNumber }
@@ -43,6 +44,7 @@ pub type Session {
   has_input_ended: Bool = false,
   is_dismissed: Bool = false,
   watch: Watch? = none,
+  disputes: Disputes = Disputes.new(),
   pub readonly is_watcher: Bool = false,  // It has asked to watch, if only a run that's to come.
   pub readonly output: Text = "",
 }
@@ -134,8 +136,32 @@ fn Session.answer(edit self, edit runs: Runs, request: Request) -> Text {
   // An entry is confirmed only if the runs hold it.
   claim if succeeds and request is :add(entry) { runs.holds(entry) }
 
+  // A scan that disagrees with the open step is refused, and that's remembered.
+  claim if request is :add(:change(name, change)) and (old runs).find(name) is some(run) {
+    if disputes.disagrees(run, change) { fails and @disputes.has(name, run.ended.size + 1) }
+  }
+
+  // Its sender then can't add to that step or end it.
+  claim if request is :add(:change(name, change)) and (old runs).find(name) is some(run) {
+    if (old @disputes).has(name, run.ended.size + 1) and disputes.is_of_open_step(run, change) {
+      identical(runs, old runs) and (fails or run.holds(change))
+    }
+  }
+
+  // While the step is open, that lasts until the sender repeats its beginning.
+  claim every name: Text {
+    if (old runs).find(name) is some(run) and (old @disputes).has(name, run.ended.size + 1) {
+      @disputes.has(name, run.ended.size + 1)
+        or (request is :add(:change(its_name, :begin(step, temperature)))
+          and its_name == name
+          and step == run.ended.size + 1
+          and run.open?.temperature == temperature)
+    }
+  }
+
   match request {
     :add(entry) => {
+      if entry is :change(name, change) { @disputes.check(name, runs.get(name), change) }
       is_new = journal.add(edit runs, entry)
       run = runs.get(entry.run_name())
       if is_new and entry is :change(name, :end(step, _)) { step_log.write(name, run, step) }

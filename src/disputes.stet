@@ -1,0 +1,70 @@
+// The open steps that one client's scan has disagreed with. Requests are sent without waiting, so
+// the rest of that scan may be on its way, and mustn't be joined to the one that's saved.
+import ./run { Change, Refusal, Run, StepNumber }
+import ./runs { Name }
+
+pub type Disputes { step_by_run: Map<Text, StepNumber> = Map() }
+
+pub fn Disputes.new() -> Disputes {
+  claim every name: Text, step: Int { not result.has(name, step) }
+
+  Disputes {}
+}
+
+// Once that step has ended, this no longer matters.
+pub spec fn Disputes.has(self, name: Text, step: Int) -> Bool { @step_by_run.get(name) == step }
+
+// Whether a change is a `STEP`, `PEAK` or `END` of the run's open step.
+pub spec fn is_of_open_step(run: Run, change: Change) -> Bool {
+  run.open is not none and match change {
+    :begin(step, _) | :peak(step, _, _) | :end(step, _) => step == run.ended.size + 1
+    :line(_, _) | :tolerance(_, _) => false
+  }
+}
+
+// Whether a change gives the open step another temperature, or another angle for a saved peak.
+pub spec fn disagrees(run: Run, change: Change) -> Bool {
+  is_of_open_step(run, change) and run.open is some(saved) and match change {
+    :begin(_, temperature) => temperature != saved.temperature
+    :peak(_, number, angle) => number <= saved.peaks.size and angle != saved.peaks[number - 1]
+    else => false
+  }
+}
+
+// Refuses a change that disagrees with the open step. From then on, it only lets through repeats of
+// what that step has, until one of them is its beginning.
+pub fn Disputes.check(edit self, name: Name, run: Run, change: Change) fails Refusal {
+  spec next = run.ended.size + 1
+  claim fails
+    == (disagrees(run, change)
+      or ((old self).has(name, next) and is_of_open_step(run, change) and not run.holds(change)))
+
+  claim @has(name, next)
+    == (disagrees(run, change)
+      or ((old self).has(name, next)
+        and not (change is :begin(_, _) and is_of_open_step(run, change))))
+
+  claim every other: Text, step: Int {
+    other == name or @has(other, step) == (old self).has(other, step)
+  }
+
+  saved = run.open else return
+  step = run.ended.size + 1
+  is_disputed = @step_by_run.get(name) == step
+  agrees = match change {
+    :begin(its_step, temperature) if its_step == step => temperature == saved.temperature
+    :peak(its_step, number, angle) if its_step == step => match saved.peaks.get(number - 1) {
+      some(saved_angle) => angle == saved_angle
+      none => not is_disputed
+    }
+    :end(its_step, _) if its_step == step => not is_disputed
+    else => return
+  }
+
+  if not agrees {
+    @step_by_run[name] = step
+    fail :conflict
+  }
+
+  if change is :begin(_, _) { _ = @step_by_run.swap_remove(name) }
+}
