@@ -1,5 +1,6 @@
 // These tests play scripted clients against the event loop, to try the ways a connection can end.
 import fake_net
+import random
 import system { FakeDisk }
 import test_peers { Step, with_peers }
 import server/wal
@@ -201,6 +202,42 @@ test "watchers that are being closed keep their places until their sockets have 
   })
 
   check_acquisition_is_let_in(watchers, 857)
+}
+
+// The watchers have mixed habits, and come at once or over a while. The acquisition is just behind.
+test "behind up to 1,500 watchers, the acquisition is answered within 2 s" {
+  set_time_limit(120s)
+  count = each(600, 1000, 1500)
+  spread_ms = each(0, 3000)
+  var rng = random.new(1)
+  var clients = List.filled_by(count, number => {
+    watcher(number, Habit.all[rng.below(Habit.all.size)], 1000 + rng.below(spread_ms + 1))
+  })
+
+  connects_at_ms = 1001 + spread_ms
+  clients.push(test_peers.Client {
+    name: "acquisition",
+    steps: [
+      dial,
+      test_peers.send(0, requests[..6].join("")),
+      Step { after_ms: connects_at_ms - dial.after_ms, action: :dial(7000) },
+      test_peers.send(0, requests[6]),
+    ],
+  })
+
+  var last_reply = ""
+  _ = with_peers(
+    Duration.from_ms(connects_at_ms + 1900),
+    [],
+    clients,
+    (event, received) => {
+      if event.peer != "acquisition" { received.clear() }
+      while test_peers.read_line(edit received) is some(line) { last_reply = line.utf8_lossy() }
+      []
+    },
+    () => run_server() catch e { panic("the server didn't start: {e}") },
+  )
+  expect last_reply == "OK STEP bto 2"
 }
 
 type Crowd = Int where 1 <= it <= max_watchers

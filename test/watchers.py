@@ -1,8 +1,10 @@
 #!/usr/bin/env python3
 """Has 500 watchers ask the built server for the largest reports and read none of them, and checks
-that the acquisition is neither kept waiting nor refused for lack of memory."""
+that the acquisition is neither kept waiting nor refused for lack of memory, even when it
+connects behind 1,000 more."""
 import math
 import os
+import resource
 import socket
 import subprocess
 import time
@@ -56,6 +58,8 @@ def longest_wait(seconds):
     return max(waits)
 
 
+_, most_files = resource.getrlimit(resource.RLIMIT_NOFILE)
+resource.setrlimit(resource.RLIMIT_NOFILE, (min(most_files, 4096), most_files))
 server = subprocess.Popen(
     COMMAND, stdout=subprocess.PIPE, stderr=subprocess.DEVNULL,
     env={**os.environ, "STET_MEMORY": "16M"},
@@ -70,6 +74,20 @@ try:
     watchers = [connect() for _ in range(500)]
     for watcher in watchers:
         watcher.sendall(b"WATCH big 1\n")
+    for watcher in watchers:
+        assert watcher.recv(2, socket.MSG_PEEK) == b"OK"
+
+    # These come while the server is at its busiest, and have to be cleared many to a round.
+    surplus = [connect() for _ in range(1000)]
+    for watcher in surplus:
+        watcher.sendall(b"WATCH big 1\n")
+    began = time.monotonic()
+    acquisition = connect()
+    replies = acquisition.makefile()
+    assert ask("RUN big P 30 1.54 0.02\n") == ["OK RUN big\n"]
+    wait = time.monotonic() - began
+    print(f"the wait to connect: {wait:.3f} s")
+    assert wait < 2
 
     wait = longest_wait(8)
     print(f"the longest wait: {wait:.3f} s")
