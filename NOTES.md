@@ -50,6 +50,7 @@
 - A connection watches one run at a time, and a second `WATCH` replaces the first. Its requests wait until it has caught up with that run. If it also sends that run's `END`, it gets the report twice, as the reply and as a watcher.
 - Watchers take turns, so each gets a report more slowly when there are many, and one that's cut off may have only part of a report. All 500 take about 5 MB of memory.
 - A client that shuts its side down is sent its replies and the watched reports so far, and is then closed. A last line with no newline is ignored, and so are blank lines.
-- 600 clients can be connected, and more wait their turn. Only 500 of them can be watchers, and a connection counts as one from its first `WATCH`, even of a run that isn't declared yet. An idle one is kept, but one that takes none of its output for a minute is dropped.
+- 600 clients are served at once, and more wait their turn. Only 500 of them can be watchers, and a connection counts as one from its first `WATCH`, even of a run that isn't declared yet. An idle one is kept, but one that takes none of its output for a minute is dropped.
+- A connection that the server is closing, as after `ERR busy`, is kept for up to 2 s, but isn't one of the 600. There's room for 2,000 connections in all, or fewer if the hard limit on open files is lower. Past that, each 1,500 surplus watchers that don't close cost a new connection about 2 s more. Clients that ask to watch at nearly the same time may get their places in any order.
 - After a crash, damage to the entries of the very last sync looks like an unfinished write. They're then dropped and logged, even if they were confirmed, and `STATUS` asks for them again.
 - The exit code is 2 for a bad option, 3 if another server has the journal, 4 if it's damaged, and 1 for any other failure.

@@ -7,6 +7,7 @@ import ./runs { Runs }
 import ./session { Allowance, Session }
 
 const max_watchers = 500
+const max_clients = max_watchers + 100  // Watchers can't take the acquisition's place.
 
 // Watchers divide this many bytes of reports among them in each round. So however many there are,
 // they neither keep the acquisition waiting nor take much of the memory that its runs need.
@@ -14,7 +15,7 @@ const watched_per_round = 256 << 10
 
 const limits = conns.Limits {
   max_unsent_bytes: 256 << 10,
-  max_connections: max_watchers + 100,  // Watchers can't take the acquisition's place.
+  max_connections: 2000,  // One that's being closed is no longer a client, but may linger for 2 s.
   idle_timeout: forever,  // A step can take hours. TCP keepalive drops a client that has died.
   write_timeout: 60s,
 }
@@ -30,6 +31,7 @@ type Server {
   sockets: Conns<Int> = Conns<Int>.new(limits),
   clients: Map<Int, Client> = Map(),
   watchers: Set<Int> = Set(),  // These count until their sockets have closed, which can take long.
+  socket_count: Int = 0,
   next_id: Int = 0,
 }
 
@@ -40,13 +42,39 @@ pub fn serve(listener: net.Conn, edit runs: Runs) {
   var server = Server {}
   while not tasks.is_canceled() {
     patience = if server.has_work(runs) { 0s } else { forever }
-    tasks.limit_waits(patience, () => server.sockets.wait_and_accept([listener.id()]))
+    listeners: List<net.ConnId> = if server.has_room() { [listener.id()] } else { [] }
+    tasks.limit_waits(patience, () => server.sockets.wait_and_accept(listeners))
 
     // A shutdown lets the round finish, so that what was saved is also confirmed.
     tasks.uncanceled(forever, () => server.run_round(edit runs))
+    server.admit_queue(listener)
   }
 
   tasks.uncanceled(drain_timeout, () => server.drain())
+}
+
+fn Server.has_room(self) -> Bool {
+  @clients.size < max_clients and @socket_count < limits.max_connections
+}
+
+// A wait accepts just one connection, so the last of a long queue would sit out as many rounds.
+// Waiting on an empty set of sockets takes the next, without reading from the others again.
+fn Server.admit_queue(edit self, listener: net.Conn) {
+  var no_sockets = Conns<Int>.new(limits)
+  while @has_room() {
+    tasks.limit_waits(0s, () => no_sockets.wait_and_accept([listener.id()]))
+    some(:accepted(socket, _)) = no_sockets.next() else return
+    @admit(take socket)
+  }
+}
+
+fn Server.admit(edit self, take socket: net.Conn) {
+  if @sockets.add(@next_id, take socket) {
+    @clients[@next_id] = Client {}
+    @socket_count += 1
+  }
+
+  @next_id += 1
 }
 
 // One sync covers the whole round. Every reply waits for it, since even a status or a refusal may
@@ -84,10 +112,7 @@ spec fn is_close_of(event: conns.Event<Int>, id: Int) -> Bool {
 
 fn Server.take_event(edit self, take event: conns.Event<Int>) {
   match take event {
-    :accepted(socket, _) => {
-      if @sockets.add(@next_id, take socket) { @clients[@next_id] = Client {} }
-      @next_id += 1
-    }
+    :accepted(socket, _) => @admit(take socket)
     // A client that's being closed is no longer among the clients.
     :data(id, bytes) => if edit @clients.get(id) is some(client) { client.session.receive(bytes) }
     :read_closed(id) => if edit @clients.get(id) is some(client) { client.session.end_input() }
@@ -95,6 +120,7 @@ fn Server.take_event(edit self, take event: conns.Event<Int>) {
     :closed(id, _) => {
       _ = @clients.swap_remove(id)
       @watchers.swap_remove(id)
+      @socket_count -= 1
     }
   }
 }
