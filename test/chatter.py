@@ -1,0 +1,93 @@
+#!/usr/bin/env python3
+"""Has 500 watchers send the built server many requests, and checks that the acquisition isn't
+refused for lack of memory, whether or not they read the replies."""
+import contextlib
+import os
+import selectors
+import socket
+import subprocess
+import tempfile
+import time
+
+PORT = int(os.environ["PORT"])
+COMMAND = [os.environ["PROGRAM"], "--listen", f"127.0.0.1:{PORT}", "--data"]
+CERIA = [28.546, 33.08, 47.482, 56.341, 59.087, 69.411]
+servers = []
+
+
+def connect():
+    return socket.create_connection(("127.0.0.1", PORT), timeout=60)
+
+
+def talk(requests):
+    with connect() as client:
+        client.sendall(requests.encode())
+        client.shutdown(socket.SHUT_WR)
+        return client.makefile().read()
+
+
+def stop():
+    for server in servers:
+        server.kill()
+        server.wait()
+
+
+def start(memory, angles):
+    """Starts a new server with one ended step, and returns that step's report."""
+    stop()
+    servers.append(subprocess.Popen(
+        [*COMMAND, tempfile.mkdtemp(dir=".")], stdout=subprocess.PIPE, stderr=subprocess.DEVNULL,
+        env={**os.environ, "STET_MEMORY": memory},
+    ))
+    assert servers[-1].stdout.readline().startswith(b"listening on")
+    peaks = "".join(f"PEAK r 1 {i} {angle}\n" for i, angle in enumerate(angles, 1))
+    replies = talk(f"RUN r F 5.4116 1.540598 0.3\nSTEP r 1 25\n{peaks}END r 1 {len(angles)}\n")
+    return replies.split("OK END r 1\n")[1]
+
+
+def flood(requests, count=500):
+    """Returns watchers that have each sent as much of the requests as their socket would take."""
+    watchers = [connect() for _ in range(count)]
+    sent = []
+    for watcher in watchers:
+        watcher.setblocking(False)
+        sent.append(watcher.send(b"WATCH r 1\n" + requests) - len(b"WATCH r 1\n"))
+    return watchers, sent
+
+
+def watchers_that_read():
+    report = start("64M", CERIA)
+    requests = b"STATUS r\n" * 20_000
+    expected = f"OK WATCH r 1\n{report}".encode() + b"OK STATUS r next STEP 2\n" * 20_000
+    watchers, sent = flood(requests)
+    heard = [0] * len(watchers)
+    with selectors.DefaultSelector() as waiting:
+        for i, watcher in enumerate(watchers):
+            waiting.register(watcher, selectors.EVENT_READ, i)
+        while waiting.get_map():
+            ready = waiting.select(60)
+            assert ready
+            for (watcher, _, _, i), _ in ready:
+                replies = watcher.recv(1 << 20)
+                assert replies and expected.startswith(replies, heard[i])
+                heard[i] += len(replies)
+                if sent[i] < len(requests):
+                    with contextlib.suppress(BlockingIOError):
+                        sent[i] += watcher.send(requests[sent[i]:])
+                if heard[i] == len(expected):
+                    waiting.unregister(watcher)
+    assert talk("STEP r 2 25\n") == "OK STEP r 2\n"
+
+
+def watchers_that_dont_read():
+    start("128M", CERIA)
+    watchers, _ = flood(b"STATUS r\n" * 100_000)
+    time.sleep(15)
+    assert talk("STEP r 2 25\n") == "OK STEP r 2\n"
+
+
+try:
+    watchers_that_read()
+    watchers_that_dont_read()
+finally:
+    stop()
