@@ -269,12 +269,53 @@ fn runs_with(shapes: Shapes) -> Runs {
   runs
 }
 
+// What a watcher may send that adds nothing to a run.
+type Chatter = status | repeated_end | repeated_run | conflict | invalid | blank | watch_again
+type Repeats = Int where 1 <= it <= 1000
+type Chat = List<(Chatter, Repeats)> where it.size <= 3
+
+// Returns some requests, and their replies. One that's answered with reports is sent only a little.
+fn exchange(runs: Runs, chatter: Chatter, times: Repeats) -> (Text, Text) {
+  big = runs.get("big") catch _ { panic("it has been declared") }
+  last = big.ended.size
+  (request, reply): (Text, Text) = match chatter {
+    :repeated_end if last > 0 => (
+      "END big {last} {big.ended[last - 1].sent().peaks.size}\n",
+      "OK END big {last}\n{protocol.report_lines("big", big, last)}",
+    )
+    :repeated_end => ("END big 1 0\n", "ERR out-of-order\n")
+    :status => ("STATUS big\n", "OK STATUS big next STEP {last + 1}\n")
+    :repeated_run => ("RUN big P 60 1.54 0.02\n", "OK RUN big\n")
+    :conflict => ("RUN big I 60 1.54 0.02\n", "ERR conflict\n")
+    :invalid => ("STATUS ?\n", "ERR invalid name\n")
+    :blank => ("\n", "")
+    :watch_again => ("WATCH big 1\n", watched(big))
+  }
+
+  count = if reply.contains("REPORT") { min(times, 2) } else { times }
+  (request.repeat(count), reply.repeat(count))
+}
+
+fn watched(big: run.Run) -> Text {
+  "OK WATCH big 1\n"
+    + List.filled_by(big.ended.size, i => protocol.report_lines("big", big, i + 1)).join("")
+}
+
 // The acquisition waits while this text is worded, and its runs share the memory that holds it.
-fn check_watchers(crowd: Crowd, shapes: Shapes) {
+// The last watcher reads it all, and the others just enough to get to their chat.
+fn check_watchers(crowd: Crowd, shapes: Shapes, chat: Chat = []) {
   var runs = runs_with(shapes), server = Server {}
+  var sent = "WATCH big 1\n", expected = watched(runs.get("big"))
+  caught_up_size = if chat.is_empty() { 0 } else { expected.size }
+  for (chatter, times) in chat {
+    (more, replies) = exchange(runs, chatter, times)
+    sent.add(more)
+    expected.add(replies)
+  }
+
   for id in 0..crowd {
     var client = Client {}
-    client.session.receive("WATCH big 1\n")
+    client.session.receive(sent)
     server.clients[id] = client
   }
 
@@ -284,14 +325,12 @@ fn check_watchers(crowd: Crowd, shapes: Shapes) {
     expect server.clients.map((_, client) => client.session.output.size).sum() <= 4 << 20
 
     edit reader = server.clients.get(crowd - 1) else panic("it has been added")
-    if reader.session.output == "" { break }
+    if reader.session.output == "" and not reader.session.has_work(runs) { break }
     heard.add(reader.session.output)
     reader.session.mark_sent()
-  }
-
-  var expected = "OK WATCH big 1\n"
-  for step in 1..=shapes.size {
-    expected.add(protocol.report_lines("big", runs.get("big"), step))
+    if heard.size < caught_up_size {
+      for _, edit client in server.clients { client.session.mark_sent() }
+    }
   }
 
   expect heard == expected
@@ -306,4 +345,16 @@ test "watchers are owed little at a time however many they are, and one that rea
 
 test "the most watchers are owed little of the largest steps" {
   check_watchers(max_watchers, List.filled(2, Shape { peaks: 1000, lines: each(1, 500, 1000) }))
+}
+
+test "watchers are owed little whatever else they send, and get every reply in order" (
+  crowd: Crowd,
+  shape: Shape,
+  chat: Chat,
+) {
+  check_watchers(crowd, [shape], chat)
+}
+
+test "the most watchers are owed little of any kind of reply" {
+  check_watchers(max_watchers, [Shape { peaks: 300, lines: 300 }], [(each(Chatter.all), 1000)])
 }

@@ -1,8 +1,9 @@
 #!/usr/bin/env python3
-"""Has 500 watchers send the built server many requests, and checks that the acquisition isn't
-refused for lack of memory, whether or not they read the replies."""
+"""Has 500 watchers send the built server many requests, and checks that the acquisition is
+neither kept waiting nor refused for lack of memory, whether or not they read the replies."""
 import contextlib
 import os
+import resource
 import selectors
 import socket
 import subprocess
@@ -86,8 +87,28 @@ def watchers_that_dont_read():
     assert talk("STEP r 2 25\n") == "OK STEP r 2\n"
 
 
+def throughout_a_flood(request, count=500):
+    """Steps are sent all the while, beside watchers of a full step that never read."""
+    start("64M", [i / 6 for i in range(1, 1001)])
+    watchers, _ = flood(request * (300_000 // len(request)), count)
+    waits = []
+    end = time.monotonic() + 3
+    while (began := time.monotonic()) < end:
+        assert talk("STATUS r\n") == "OK STATUS r next STEP 2\n"
+        waits.append(time.monotonic() - began)
+        name = f"new{len(waits)}"
+        assert talk(f"RUN {name} P 4 1.54 0.1\nSTEP {name} 1 25\n") == f"OK RUN {name}\nOK STEP {name} 1\n"
+    print(f"{count} that send {request}: the longest wait was {max(waits):.3f} s")
+    assert max(waits) < 2
+
+
+_, most_files = resource.getrlimit(resource.RLIMIT_NOFILE)
+resource.setrlimit(resource.RLIMIT_NOFILE, (min(most_files, 4096), most_files))
 try:
     watchers_that_read()
     watchers_that_dont_read()
+    for request in [b"STATUS r\n", b"END r 1 1000\n", b"STATUS ?\n", b"\n"]:
+        throughout_a_flood(request)
+    throughout_a_flood(b"STATUS r\n", count=1500)
 finally:
     stop()
