@@ -48,7 +48,8 @@
 - The log shows a step's tolerance only when its report does. A repeat of `RUN` still has to give the tolerance that was first declared.
 - A step is logged when it ends, before it's synced, so a power failure can lose a step that was logged but never confirmed. If standard error isn't read, lines are left out of the log, which then says how many.
 - A connection watches one run at a time, and a second `WATCH` replaces the first. Its requests wait until it has caught up with that run. If it also sends that run's `END`, it gets the report twice, as the reply and as a watcher.
-- Watchers take turns, so each gets a report more slowly when there are many, and one that's cut off may have only part of a report. All 500 take about 5 MB of memory.
+- Watchers take turns, so each gets its reports and its replies more slowly when there are many, and one that's cut off may have only part of a report. So send peaks on a connection that doesn't watch.
+- All 500 watchers take at most about 40 MB of memory, and 5 MB if they only watch. The rest is requests that are waiting, up to 64 KB each, and is freed as those are answered. It counts toward full memory, so leave room for it. On top of that, a watcher keeps what any client would: up to 400 KB of replies that it left unread before its first `WATCH`, and about 100 bytes for each run whose open step it has disagreed with.
 - A client that shuts its side down is sent its replies and the watched reports so far, and is then closed. A last line with no newline is ignored, and so are blank lines.
 - 600 clients are served at once, and more wait their turn. Only 500 of them can be watchers, and a connection counts as one from its first `WATCH`, even of a run that isn't declared yet. An idle one is kept, but one that takes none of its output for a minute is dropped.
 - A connection that the server is closing, as after `ERR busy`, is kept for up to 2 s, but isn't one of the 600. There's room for 2,000 connections in all, or fewer if the hard limit on open files is lower. Past that, each 1,500 surplus watchers that don't close cost a new connection about 2 s more. Clients that ask to watch at nearly the same time may get their places in any order.

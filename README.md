@@ -191,9 +191,9 @@ The proofs stop at these places:
 - That a record reads back as it was saved, and that the journals of earlier builds still give the same reports, on the fifteen runs in src/golden/. A change to the analysis, other than to the search, that none of those notices could still alter other past reports.
 - That a step is the scan of whoever ended it, on drawn scans that are sent whole, and that two clients' drawn requests are answered as a plain model says.
 - Resuming after a connection is cut at any byte, and clients that send at the same time.
-- That watchers get each step once and in order, compared with a model, and that one that stops reading holds nobody up. That a crowd of them can't keep the acquisition from connecting, or 1,500 of them delay that by 2 s, and that it's owed little text at a time.
+- That watchers get each step once and in order, compared with a model, and that one that stops reading holds nobody up. That a crowd of them can't keep the acquisition from connecting, or 1,500 of them delay that by 2 s, and that it's owed little text at a time, whatever else it asks for.
 - That a full disk or full memory refuses new entries and loses nothing.
-- The built program, through a noisy 200-step run, the largest steps, the longest searches, a rising stage, 200 known lines on a full step, 100,000 planned tolerances, 500 watchers and a kill (test/run.py), with its memory full (test/memory.py), beside 500 watchers that ask for the largest reports and don't read (test/watchers.py), and behind 1,500 that don't close (test/surplus.py). These need Python.
+- The built program, through a noisy 200-step run, the largest steps, the longest searches, a rising stage, 200 known lines on a full step, 100,000 planned tolerances, 500 watchers and a kill (test/run.py), with its memory full (test/memory.py), beside 500 watchers that ask for the largest reports and don't read (test/watchers.py), behind 1,500 that don't close (test/surplus.py), and beside watchers that flood it with requests (test/chatter.py). These need Python.
 
 The ranges of names and numbers are checked at run time, as a request or a journal's record is read.
 

@@ -3,9 +3,9 @@
 import random
 import ./lattice { Centering }
 import ./patterns
-import ./protocol
 import ./run { Declaration, Run }
 import ./units { Angle, Angstroms, Temperature, Tolerance }
+import ./wording
 
 const copper: units.Wavelength = 1.540598
 
@@ -16,7 +16,7 @@ fn report_words(declaration: Declaration, lines: [KnownLine], scan: Scan) -> Lis
   for i, angle in scan.peaks { only.add(:peak(1, i + 1, angle)) }
   for i, line in lines { only.add(:line(i + 1, line)) }
   only.add(:end(1, scan.peaks.size), only.find_moved_cell())
-  protocol.report_lines("r", only, 1).lines().map(line => line.words().map(w => Text(w)))
+  wording.report_lines("r", only, 1).lines().map(line => line.words().map(w => Text(w)))
 }
 
 fn degrees(word: Str) -> Degrees { Degrees.read(word) else panic("{word} isn't an angle") }

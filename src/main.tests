@@ -284,6 +284,18 @@ test "the acquisition can reconnect while 500 clients are watching" {
   })
 }
 
+test "a watcher in a crowd can send a step, and gets its report as the reply and then as news" {
+  with_server(() => {
+    _ = send("a", declare_silicon)
+    _ = tasks.map_index(500, i => send("watcher {i}", "WATCH si 1\n"))
+    angles = List.filled_by(100, i => "{10 + i}")
+    replies = send("watcher 0", "{step(1, 25, angles.map(angle => angle[..]))}STATUS si\n")
+    report = send("watcher 1", "")
+    expect report.ends_with("DONE si 1\n")
+    expect replies.cut_text("OK END si 1\n").1 == "{report}{report}OK STATUS si next STEP 2\n"
+  })
+}
+
 test "a watcher too many is turned away, until another leaves" {
   with_server(() => {
     _ = send("a", declare_silicon)

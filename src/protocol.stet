@@ -95,13 +95,13 @@ fn valid<T>(take value: T?, field: Str) -> T { value else fail ParseError.invali
 
 // ## Replies
 
-// The reply to an entry that `run` now has.
-pub fn confirmation(entry: Entry, run: Run) -> Text {
+// The reply to an entry that its run now has. For a step's end, the report follows.
+pub fn confirmation(entry: Entry) -> Text {
   match entry {
     :declare(name, _) => "OK RUN {name}\n"
     :change(name, :begin(step, _)) => "OK STEP {name} {step}\n"
     :change(name, :peak(step, number, _)) => "OK PEAK {name} {step} {number}\n"
-    :change(name, :end(step, _)) => "OK END {name} {step}\n{report_lines(name, run, step)}"
+    :change(name, :end(step, _)) => "OK END {name} {step}\n"
     :change(name, :line(number, _)) => "OK LINE {name} {number}\n"
     :change(name, :tolerance(from, _)) => "OK TOLERANCE {name} {from}\n"
   }
@@ -112,10 +112,6 @@ pub fn status(name: Name, run: Run) -> Text {
   step = run.ended.size + 1
   scan = run.open else return "OK STATUS {name} next STEP {step}\n"
   "OK STATUS {name} next PEAK {step} {scan.peaks.size + 1}\n"
-}
-
-pub fn report_lines(name: Name, run: Run, step: StepNumber) -> Text {
-  List.filled_by(line_count(run, step), at => report_line(name, run, step, at)).join("")
 }
 
 // A report has a heading, perhaps a tolerance, its peaks, perhaps a shift, its cell, its split

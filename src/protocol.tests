@@ -1,3 +1,5 @@
+import ./wording
+
 fn invalid_field(line: Str) -> Text? {
   _ = parse(line) catch e {
     return if e is :invalid(field) { field } else { none }
@@ -246,7 +248,7 @@ test "the lines that are sent keep the rules, and say what the report says" (
     si.add(:end(step, sent.size))
   }
 
-  printed = read_report(report_lines("si", si, 7))
+  printed = read_report(wording.report_lines("si", si, 7))
   if declared == setup {
     expect printed.tolerance is none
   } else {

@@ -9,8 +9,8 @@ import ./session { Allowance, Session }
 const max_watchers = 500
 const max_clients = max_watchers + 100  // Watchers can't take the acquisition's place.
 
-// Watchers divide this many bytes of reports among them in each round. So however many there are,
-// they neither keep the acquisition waiting nor take much of the memory that its runs need.
+// Watchers divide this many bytes of reports, requests and replies among them in each round. So
+// however many there are, they neither keep the acquisition waiting nor are owed much text.
 const watched_per_round = 256 << 10
 
 const limits = conns.Limits {
@@ -130,7 +130,7 @@ fn Server.work(edit self, edit runs: Runs) {
     if client.is_backed_up { continue }
     allowance = Allowance {
       may_watch: @watchers.has(id) or @watchers.size < max_watchers,
-      output_size: watched_per_round / (@watchers.size + 1),
+      share: watched_per_round / (@watchers.size + 1),
     }
 
     client.session.work(edit runs, allowance)

@@ -6,6 +6,7 @@ import test_peers { Step, with_peers }
 import server/wal
 import ./protocol
 import ./run
+import ./wording
 
 with fake_net, Fs, Disk, FileInfo, FileControl = FakeDisk.new()
 
@@ -281,7 +282,7 @@ fn exchange(runs: Runs, chatter: Chatter, times: Repeats) -> (Text, Text) {
   (request, reply): (Text, Text) = match chatter {
     :repeated_end if last > 0 => (
       "END big {last} {big.ended[last - 1].sent().peaks.size}\n",
-      "OK END big {last}\n{protocol.report_lines("big", big, last)}",
+      "OK END big {last}\n{wording.report_lines("big", big, last)}",
     )
     :repeated_end => ("END big 1 0\n", "ERR out-of-order\n")
     :status => ("STATUS big\n", "OK STATUS big next STEP {last + 1}\n")
@@ -298,7 +299,7 @@ fn exchange(runs: Runs, chatter: Chatter, times: Repeats) -> (Text, Text) {
 
 fn watched(big: run.Run) -> Text {
   "OK WATCH big 1\n"
-    + List.filled_by(big.ended.size, i => protocol.report_lines("big", big, i + 1)).join("")
+    + List.filled_by(big.ended.size, i => wording.report_lines("big", big, i + 1)).join("")
 }
 
 // The acquisition waits while this text is worded, and its runs share the memory that holds it.

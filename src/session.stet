@@ -9,20 +9,23 @@ import ./step_log
 
 const max_line_size = 512
 
+type TooLong {}
+
 // A session stops working once it's owed this much, so a client that doesn't read costs little.
 const output_batch_size = 64 << 10
 
-// A watcher only has a place in the run, so it can fall any way behind without a queue growing.
-data Watch { name: Name, next_step: StepNumber, lines_done: Size = 0 }
+// A session only keeps its place in a run's reports, so it can fall any way behind without a queue
+// growing.
+data Place { name: Name, next_step: StepNumber, lines_done: Size = 0 }
 
 // Its run, if that has a report for it.
-fn Watch.run_with_news(self, runs: Runs) -> read Run? {
+fn Place.run_with_news(self, runs: Runs) -> read Run? {
   run = runs.get(@name) catch _ { panic("a run is never removed") }
   if @next_step <= run.ended.size { run } else { none }
 }
 
 // Moves on by one line of its next report, which `run` has, and returns that line.
-fn Watch.take_line(edit self, run: Run) -> Text {
+fn Place.take_line(edit self, run: Run) -> Text {
   line = protocol.report_line(@name, run, @next_step, @lines_done)
   @lines_done += 1
   if @lines_done == protocol.line_count(run, @next_step) {
@@ -33,17 +36,20 @@ fn Watch.take_line(edit self, run: Run) -> Text {
   line
 }
 
-// What the server can spare for a session's watching, given how many others watch.
+// What the server can spare for a watcher in one round, given how many others there are.
 pub data Allowance {
-  may_watch: Bool,   // If not, a request to watch ends the session.
-  output_size: Int,  // Watched reports are only added to output that's smaller than this.
+  may_watch: Bool,  // If not, a request to watch ends the session.
+  share: Int,       // It stops once its output and the requests that it has read come to this.
 }
 
 pub type Session {
   input: List<u8> = [],
+  taken_size: Size = 0,  // How much of the input has been taken. It's freed when it all has.
+  line: List<u8> = [],   // What's been taken of the next line.
   has_input_ended: Bool = false,
   is_dismissed: Bool = false,
-  watch: Watch? = none,
+  ending: Place? = none,  // What's left of the report that answers an `END`.
+  watch: Place? = none,
   disputes: Disputes = Disputes.new(),
   pub readonly is_watcher: Bool = false,  // It has asked to watch, if only a run that's to come.
   pub readonly output: Text = "",
@@ -58,7 +64,8 @@ pub fn Session.receive(edit self, bytes: [u8]) {
 // A last line with no newline is never answered, since it may have been cut off inside a number.
 pub fn Session.end_input(edit self) { @has_input_ended = true }
 
-pub fn Session.mark_sent(edit self) { @output.clear() }
+// This frees the text too, so that an idle client holds nothing.
+pub fn Session.mark_sent(edit self) { @output = "" }
 
 // Takes back the output, which may show entries that a crash would lose, and ends the session.
 pub fn Session.withdraw_output(edit self) {
@@ -68,8 +75,8 @@ pub fn Session.withdraw_output(edit self) {
 
 // Whether `work` has anything left to do.
 pub fn Session.has_work(self, runs: Runs) -> Bool {
-  @input.has('\n')
-    or @input.size > max_line_size
+  not @input.is_empty()
+    or @ending is not none
     or (@watch is some(watch) and watch.run_with_news(runs) is not none)
 }
 
@@ -78,31 +85,51 @@ pub fn Session.is_over(self, runs: Runs) -> Bool {
   @is_dismissed or (@has_input_ended and not @has_work(runs))
 }
 
-// Catches up with the watched run and answers requests, until there's a batch of output. A request
-// waits until it has caught up, so no reply comes in the middle of a report.
+// Catches up with the watched run and answers requests, until there's a batch of output or a
+// watcher has had its share. A request waits until it has caught up, so no reply comes in the
+// middle of a report.
 pub fn Session.work(edit self, edit runs: Runs, allowance: Allowance) {
-  input = replace(edit @input, [])
-  var rest = input[..]
-  while @output.size < output_batch_size {
+  var taken = 0
+  while not @is_watcher or @output.size + taken < allowance.share {
+    if edit @ending is some(ending) {
+      @output.add(ending.take_line(ending.run_with_news(runs) else panic("its step has ended")))
+      if ending.lines_done == 0 { @ending = none }
+      continue
+    }
+
+    if @output.size >= output_batch_size { break }
     if edit @watch is some(watch) and watch.run_with_news(runs) is some(run) {
-      if @output.size >= allowance.output_size { break }
       @output.add(watch.take_line(run))
       continue
     }
 
-    (line, after) = rest.cut('\n')
-    if line.size > max_line_size { return @dismiss("too-long") }
-    rest = after else break
+    next = @take_line() catch TooLong(_) { return @dismiss("too-long") }
+    line = next else break
+    taken += line.size + 1
     @answer_line(edit runs, line, allowance.may_watch)
-    if @is_dismissed { return }
   }
+}
 
-  @input.extend(rest)
+// Returns the next line without its newline, once all of it has come.
+fn Session.take_line(edit self) -> List<u8>? {
+  (piece, after) = @input[@taken_size..].cut('\n')
+  if @line.size + piece.size > max_line_size { fail TooLong {} }
+  @line.extend(piece)
+  is_whole = after is not none
+  @taken_size += piece.size + 1
+  if @taken_size >= @input.size { @drop_input() }
+  if is_whole { replace(edit @line, []) } else { none }
+}
+
+fn Session.drop_input(edit self) {
+  @input = []
+  @taken_size = 0
 }
 
 fn Session.dismiss(edit self, reason: Str) {
   @output.add("ERR {reason}\n")
-  @input.clear()
+  @drop_input()
+  @ending = none
   @watch = none
   @is_dismissed = true
 }
@@ -163,15 +190,17 @@ fn Session.answer(edit self, edit runs: Runs, request: Request) -> Text {
     :add(entry) => {
       if entry is :change(name, change) { @disputes.check(name, runs.get(name), change) }
       is_new = journal.add(edit runs, entry)
-      run = runs.get(entry.run_name())
-      if is_new and entry is :change(name, :end(step, _)) { step_log.write(name, run, step) }
+      if entry is :change(name, :end(step, _)) {
+        if is_new { step_log.write(name, runs.get(name), step) }
+        @ending = Place { name, next_step: step }
+      }
 
-      protocol.confirmation(entry, run)
+      protocol.confirmation(entry)
     }
     :status(name) => protocol.status(name, runs.get(name))
     :watch(name, next_step) => {
       _ = runs.get(name)  // This refuses a run that hasn't been declared.
-      @watch = Watch { name, next_step }
+      @watch = Place { name, next_step }
       "OK WATCH {name} {next_step}\n"
     }
   }
