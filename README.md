@@ -188,7 +188,7 @@ The proofs stop at these places:
 - That on a drawn ramp of tolerances, with restarts, each report's text is that of a run that was declared with the step's tolerance, apart from its `TOLERANCE` line.
 - Reading requests, and the wording of replies and the log. On drawn steps, a report's text is read back, checked against the rules, and compared with the report.
 - That what was confirmed or reported survives a crash, a power failure or a failing disk, in simulation, and that a journal that was damaged after a clean stop is refused.
-- That a record reads back as it was saved, and that the journals of earlier builds still give the same reports, on the fifteen runs in src/golden/. A change to the analysis, other than to the search, that none of those notices could still alter other past reports.
+- That a record reads back as it was saved, and that the journals of earlier builds still give the same reports, on the sixteen runs in src/golden/. A change to the analysis, other than to the search, that none of those notices could still alter other past reports.
 - That a step is the scan of whoever ended it, on drawn scans that are sent whole, and that two clients' drawn requests are answered as a plain model says.
 - Resuming after a connection is cut at any byte, and clients that send at the same time.
 - That watchers get each step once and in order, compared with a model, and that one that stops reading holds nobody up. That a crowd of them can't keep the acquisition from connecting, or 1,500 of them delay that by 2 s, and that it's owed little text at a time, whatever else it asks for.

@@ -422,6 +422,17 @@ test "a cell is only found within 2% of the run's last one" {
   })
 }
 
+// The high peak outweighs the rest, so each line that it could be gives a cell that's as good.
+const tying: List<Text> = ["0.98", "1.694", "1.959", "2.166", "2.4", "2.769", "3.239", "167.349"]
+
+test "of many cells that tie, the one nearest the last is taken" {
+  with_server(() => {
+    _ = send("a", "RUN below P 23.75 0.41 0.05\nRUN above P 24.3 0.41 0.05\n")
+    expect report_of("below", 1, tying).has("CELL 24.035647 0.000190 8")
+    expect report_of("above", 1, tying).has("CELL 24.051570 0.000190 8")
+  })
+}
+
 test "README.md's example gives the report that it shows" {
   with_server(() => {
     _ = send("a", "RUN bto P 4.009 1.540598 0.4\n")
@@ -1379,6 +1390,18 @@ test "the moved cells that an earlier build found stay as they were" {
   with_saved_journal(moved_files, () => {
     start([])
     expect send("a", "WATCH c 1\nSTATUS c\nWATCH g 1\nSTATUS g\n") == moved_replies
+  })
+}
+
+const tied_files = embed "golden/tied/data/"
+const tied_replies: Str = embed "golden/tied/replies.txt"
+
+test "a cell that an earlier build took from a tie stays, though another is nearer" {
+  with_saved_journal(tied_files, () => {
+    start([])
+    expect send("a", "WATCH r 1\nSTATUS r\n") == tied_replies
+    expect reports_in(send("b", "END r 1 8\n")) == reports_in(tied_replies)
+    expect reports_in(tied_replies).has("CELL 24.040956 0.000190 8")
   })
 }
 

@@ -22,3 +22,5 @@ moved/ has them from the build of commit 424be13, which saves the cell that a st
 known/ has them from the build of commit 5f20419, which saves known lines. Its runs have lines that came late, a tie, a repeat, a shift, both reasons for no shift, and a cell that was found from corrected peaks.
 
 ramp/ has them from the build of commit 23b174b, which saves changes of tolerance. Its run has some that were planned out of order, one that was set inside its step and one after it, a cell that was found by a wider one, and one for the step that comes next.
+
+tied/ has them from the build of commit 8ec388f. Of many cells that tied, its one step took one that wasn't the nearest.

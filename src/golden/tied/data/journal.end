@@ -1,0 +1,2 @@
+
+1087602558 363 12 1 15
