@@ -77,3 +77,20 @@ test "a running fit is the fit of the peaks that are left in it" (
     and (found.edge - expected.edge).abs() <= 1e-9
     and (found.error - expected.error).abs() <= 1e-7
 }
+
+type ShortOf180 = Degrees where 0.00001 <= it <= 20
+
+// The search tells ties by the error's sixth place, so this has to be far closer than that.
+test "a running fit keeps the error of a large cell that one peak all but decides" (
+  noise: [Noise; 7],
+  gap: ShortOf180,
+) {
+  high = Angle(180 - gap)
+  edge = F64(copper) * 126.0 / (2.0 * matching.theta(high).sin())
+  observations = [Observation { angle: high, line: 126 * 126 }]
+    + List.filled_by(7, i => observe(position(edge, lines[i]) + F64(noise[i]) / 1e6, lines[i]))
+  var running = RunningFit.new()
+  for each in observations { running.add(copper, each, 1) }
+  expect running.solve() is some(found)
+    and (found.error - solve(copper, observations).error).abs() <= 1e-12
+}

@@ -10,13 +10,22 @@ fn conclude(setup: Setup, last: Edge, peaks: [Angle]) -> Report {
 
 // README.md's rule, by trying every edge within 2% of a last cell that's near 1 Å.
 fn conclude_slowly(setup: Setup, last: Edge, peaks: [Angle]) -> Report {
-  scan = Scan { temperature: 25, peaks: copy peaks }
-  followed = report.analyze(setup, last, scan)
-  var rivals = List<Report>()
+  var settled = List<Edge>()
   for units in 1_000_000..=1_100_000 {
     if (units - last.units).abs() * 100 > last.units * 2 { continue }
     edge = Edge(Angstroms.units(units))
-    if not patterns.is_settled(setup, edge, peaks) { continue }
+    if patterns.is_settled(setup, edge, peaks) { settled.push(edge) }
+  }
+
+  conclude_from(settled, setup, last, peaks)
+}
+
+// Judges every one of these settled cells in full.
+fn conclude_from(settled: [Edge], setup: Setup, last: Edge, peaks: [Angle]) -> Report {
+  scan = Scan { temperature: 25, peaks: copy peaks }
+  followed = report.analyze(setup, last, scan)
+  var rivals = List<Report>()
+  for edge in settled {
     rival = report.analyze(setup, edge, scan)
     hits = patterns.count_hits(rival)
     if hits >= 5 and hits * 4 >= Set.of(peaks).size * 3 and hits > patterns.count_hits(followed) {
@@ -55,6 +64,35 @@ test "a step gets the cell that trying every edge gives it" (
 
   for _ in 0..rng.below(3) { peaks.push(patterns.any_angle(edit rng)) }
   expect conclude(setup, 1.03, peaks) == conclude_slowly(setup, 1.03, peaks)
+}
+
+// A few low lines, and one peak from 160° to 179.999°. That outweighs them, so the lines that it
+// could be give up to hundreds of cells with the same hits, and errors that round alike.
+test "however many cells tie, a step gets the one that judging them all gives it" (
+  centering: Centering,
+  seed: u64,
+) {
+  var rng = random.new(seed)
+  last = Edge(Angstroms.units(15_000_000 + rng.below(80_000_000)))
+  setup = Setup {
+    centering,
+    wavelength: Wavelength(Angstroms.units(last.units / (20 + rng.below(40)))),
+    tolerance: Tolerance(Degrees.units(1000 << rng.below(4))),
+  }
+
+  edge = F64(last) * (0.98 + 0.04 * rng.float())
+  noise = setup.tolerance.units >> (1 + rng.below(8))
+  var peaks = patterns.lowest_peaks(centering, setup.wavelength, edge, 5 + rng.below(4))
+    .map(angle => Angle(angle + Degrees.units(rng.below(2 * noise + 1) - noise)))
+  peaks.push(Angle(180 - Degrees.units((100 + rng.below(100)) * 10.pow(rng.below(5)))))
+
+  var settled = List<Edge>()
+  reach = Angstroms.units(last.units / 50)
+  sweep.each_settled_cell(setup, Edge(last - reach), Edge(last + reach), peaks, found => {
+    settled.push(found.edge)
+  })
+
+  expect conclude(setup, last, peaks) == conclude_from(settled, setup, last, peaks)
 }
 
 type LineCount = Int where 5 <= it <= 1000
