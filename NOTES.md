@@ -24,7 +24,7 @@
 ## Other rules that a user would notice
 - A line's position is predicted from the run's latest cell (at first, the declared one), and then from the step's own refined cell until that settles, unless the step takes another cell.
 - Another cell counts as refined when the peaks that it assigns are fitted by that very cell, to six places. A move of exactly 2% is allowed, and so is a hit at exactly half the tolerance. The 2% and the range of 1 to 100 Å apply to the refined edge, so the rounding of peaks can cost a cell that's at the very end of either.
-- Of cells with the same hits and the same reported error, the one nearest the last is taken.
+- Of two cells that tie and are just as near the last, the smaller is taken.
 - Two peaks make a split only if both are within the tolerance of one line. A distortion that throws one further out leaves it unassigned, and isn't flagged. Barium titanate's tetragonal pattern is flagged at a tolerance of 0.15°, but not at 0.1°.
 - Kα2 peaks have to be removed before they're sent, since a doublet within the tolerance counts as a split line.
 - Every step with a split line is flagged, so a client that joins late still hears of it. The first flag is the onset.

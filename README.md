@@ -47,7 +47,7 @@ A request is a line of words, and gets one `OK …` or `ERR …` line, in order.
 - at least three lines for every four peaks, not counting repeated positions, and
 - more lines than the followed cell does.
 
-Of several, the one with the most hits is taken, and then the one with the smaller error. The report judges the peaks by it, with the whole tolerance, and the next step carries on from it.
+Of several, the one with the most hits is taken, then the one with the smaller reported error, and then the one nearest the last cell. The report judges the peaks by it, with the whole tolerance, and the next step carries on from it.
 
 **The search has a limit.** It uses your peaks from the lowest upward, for as long as their h² + k² + l², by the last cell, add up to at most 2 million. That covers the lowest 1,000 lines of any centering, and within it every cell is tried. Past it, only the eight cells that best fit those lower peaks, and hit five lines among them, are tried on the whole step. So with very high lines alone, the followed cell may stand. The longest search takes about 0.2 s, and other clients wait for it.
 
@@ -183,7 +183,7 @@ The proofs stop at these places:
 ## What's only tested
 - Bragg's law, the choice of line, and the cell and its error, which are compared with plain searches.
 - That a cell that moves by under 1 part in 5N is followed, on exact patterns up to 140°.
-- That the search finds the best cell, compared with trying every edge on small steps. That it finds a cell within 2% from its lowest 5 to 1,000 lines, and from a noisy pattern with strays and missing lines.
+- That the search finds the best cell, compared with trying every edge on small steps, and with judging every refined cell where many tie. That it finds a cell within 2% from its lowest 5 to 1,000 lines, and from a noisy pattern with strays and missing lines.
 - Known lines' positions, the shift and the corrections, which are compared with plain formulas. On drawn steps, a report's text is compared with that of a run that has no known lines, and is sent just the corrected peaks.
 - That on a drawn ramp of tolerances, with restarts, each report's text is that of a run that was declared with the step's tolerance, apart from its `TOLERANCE` line.
 - Reading requests, and the wording of replies and the log. On drawn steps, a report's text is read back, checked against the rules, and compared with the report.

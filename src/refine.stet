@@ -59,7 +59,7 @@ fn solve(wavelength: Wavelength, observations: [Observation]) -> Solution {
 
 // ## A fit that peaks join and leave
 
-// Gives what `solve` would, near enough to choose among cells, without going over all the peaks.
+// Gives what `solve` would, to far more places than are reported, without going over all the peaks.
 pub type RunningFit { count: Int = 0, xx: Sum = Sum {}, xy: Sum = Sum {}, yy: Sum = Sum {} }
 
 pub fn RunningFit.new() -> RunningFit { RunningFit {} }
@@ -68,17 +68,19 @@ pub fn RunningFit.new() -> RunningFit { RunningFit {} }
 pub fn RunningFit.add(edit self, wavelength: Wavelength, observation: Observation, times: Int) {
   Equation { x, y } = equation(wavelength, observation)
   @count += times
-  @xx.add(F64(times) * x * x)
-  @xy.add(F64(times) * x * y)
-  @yy.add(F64(times) * y * y)
+  @xx.add_product(F64(times) * x, x)
+  @xy.add_product(F64(times) * x, y)
+  @yy.add_product(F64(times) * y, y)
 }
 
 pub fn RunningFit.solve(self) -> Solution? {
   if @count < 3 { return none }
   edge = @xx.total() / @xy.total()
 
-  // Rounding can take a perfect fit's variance below zero.
-  variance = max(@yy.total() - @xy.total() / edge, 0.0) / F64(@count - 1)
+  // This is Σ (y - slope x)², whose terms all but cancel. Rounding can take it below zero.
+  slope = 1.0 / edge
+  misfit = @yy.minus(slope, @xy) - slope * @xy.minus(slope, @xx)
+  variance = max(misfit, 0.0) / F64(@count - 1)
   Solution { edge, error: edge * edge * (variance / @xx.total()).sqrt() }
 }
 
@@ -95,6 +97,21 @@ fn Sum.add(edit self, term: F64) {
   }
 
   @rounded = next
+}
+
+// What rounding takes from the product is kept too.
+fn Sum.add_product(edit self, a: F64, b: F64) {
+  product = a * b
+  @add(product)
+  @lost += a.mul_add(b, -product)
+}
+
+// Takes away a multiple of another sum, before either is rounded.
+fn Sum.minus(self, factor: F64, other: Sum) -> F64 {
+  var rest = self
+  rest.add_product(-factor, other.rounded)
+  rest.add_product(-factor, other.lost)
+  rest.total()
 }
 
 fn Sum.total(self) -> F64 { @rounded + @lost }
