@@ -12,7 +12,7 @@
 5. Nothing that the server has confirmed or reported is lost or changed, even by a crash, a power failure or an upgrade. That goes for a wrong report too.
 6. Sending something again never counts it twice, and a step never ends with a peak missing.
 7. A watcher gets every step that it asked for, once and in order, and can't hold up the acquisition or keep it out.
-8. If my peaks, less those that known lines took and once corrected, are the phase's lowest five or more lines, exactly placed, and its cell is within 2% of the last, I get that cell and no transition. The exceptions are a step's tolerance under 0.001°, and one so wide that the followed cell hits as many lines.
+8. If my peaks, less those that known lines took and once corrected, are the phase's lowest five or more lines, exactly placed and none above 165°, and its cell is within 2% of the last, I get that cell and no transition. The exceptions are a step's tolerance under 0.001°, and one so wide that the followed cell hits as many lines.
 9. A step never gives up the followed cell for one that hits no more lines. README.md defines both words.
 10. A taken peak is never the sample's. A step's cell, splits and transition are just what its other peaks, once corrected, would give alone.
 11. A known line takes at most one peak, within its window, and no peak is taken twice.

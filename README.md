@@ -49,6 +49,8 @@ A request is a line of words, and gets one `OK …` or `ERR …` line, in order.
 
 Of several, the one with the most hits is taken, then the one with the smaller reported error, and then the one nearest the last cell. The report judges the peaks by it, with the whole tolerance, and the next step carries on from it.
 
+**Your phase's lowest five or more lines give its cell, if they're exactly placed and none is above 165°.** That takes a tolerance of at least 0.001°, and one that isn't so wide that the followed cell hits as many lines. Nearer 180°, rounding a cell to six places can move a line by more than half the tolerance, and the step may get `NOCELL`.
+
 **The search has a limit.** It uses your peaks from the lowest upward, for as long as their h² + k² + l², by the last cell, add up to at most 2 million. That covers the lowest 1,000 lines of any centering, and within it every cell is tried. Past it, only the eight cells that best fit those lower peaks, and hit five lines among them, are tried on the whole step. So with very high lines alone, the followed cell may stand. The longest search takes about 0.2 s, and other clients wait for it.
 
 **If no cell passes, the followed one stands, and can be wrong.** That can happen when over a quarter of the peaks are strays, the second peaks of split lines, or further off than half the tolerance. Following needs a tolerance that covers how far the three lowest lines move, and a move of under 1 part in 5N, where N is the highest line's h² + k² + l². The usual sign of a wrong cell is that many peaks are unassigned.
@@ -183,7 +185,7 @@ The proofs stop at these places:
 ## What's only tested
 - Bragg's law, the choice of line, and the cell and its error, which are compared with plain searches.
 - That a cell that moves by under 1 part in 5N is followed, on exact patterns up to 140°.
-- That the search finds the best cell, compared with trying every edge on small steps, and with judging every refined cell where many tie. That it finds a cell within 2% from its lowest 5 to 1,000 lines, and from a noisy pattern with strays and missing lines.
+- That the search finds the best cell, compared with trying every edge on small steps, and with judging every refined cell where many tie. That it finds a cell within 2% from its lowest 5 to 1,000 lines, right up to 165°, and from a noisy pattern with strays and missing lines.
 - Known lines' positions, the shift and the corrections, which are compared with plain formulas. On drawn steps, a report's text is compared with that of a run that has no known lines, and is sent just the corrected peaks.
 - That on a drawn ramp of tolerances, with restarts, each report's text is that of a run that was declared with the step's tolerance, apart from its `TOLERANCE` line.
 - Reading requests, and the wording of replies and the log. On drawn steps, a report's text is read back, checked against the rules, and compared with the report.

@@ -433,6 +433,16 @@ test "of many cells that tie, the one nearest the last is taken" {
   })
 }
 
+test "five exact lines give their cell with the last at 165°, but needn't near 180°" {
+  with_server(() => {
+    _ = send("a", "RUN r P 1.72 1.540598 0.001\nRUN past P 1.74 1.540598 0.001\n")
+    report = report_of("r", 1, ["52.64045", "77.66485", "100.34387", "124.94156", "165"])
+    expect report.has("CELL 1.737304 0.000000 5") and not has_transition(report)
+    expect report_of("past", 1, ["53.12138", "78.44879", "101.51559", "126.835", "178"])
+      .has("NOCELL 0")
+  })
+}
+
 test "README.md's example gives the report that it shows" {
   with_server(() => {
     _ = send("a", "RUN bto P 4.009 1.540598 0.4\n")

@@ -117,6 +117,44 @@ test "the lowest lines of a cell within 2% give that cell, up to the largest ste
   }
 }
 
+type ShortOfLimit = Degrees where 0 <= it <= 15
+
+// A cell is rounded to six places, which moves a line the most when the line is high and the cell
+// is small. So the last line is put at 165° or just under, by a cell that has no last place.
+test "the lowest lines give their cell right up to 165°" (
+  centering: Centering,
+  short: ShortOfLimit,
+  seed: u64,
+) {
+  var rng = random.new(seed)
+  top = Angle(165 - short)
+  count = 5 + rng.below(1 << rng.below(8))
+  var highest = 0
+  for _ in 0..count {
+    highest += 1
+    while not patterns.is_line(centering, highest) { highest += 1 }
+  }
+
+  edge_per_wavelength = F64(highest).sqrt() / (2.0 * (F64(top) / 2.0).to_radians().sin())
+  rough_edge = 1.0001 + rng.float().powi(8) * 9.0
+  wavelength =
+    Angstroms.from_float(rough_edge / edge_per_wavelength, :half_even) else panic("it's finite")
+  setup = Setup {
+    centering,
+    wavelength: Wavelength(max(wavelength, 0.1)),
+    tolerance: Tolerance(Degrees.units(100 + rng.below(1 << rng.below(12)))),
+  }
+
+  edge = F64(setup.wavelength) * edge_per_wavelength
+  last = patterns.nearest_edge(max(edge * (0.9805 + 0.0398 * rng.float()), 1.0))
+  peaks = patterns.lowest_peaks(centering, setup.wavelength, edge, count)
+  expect peaks.last() == top
+
+  found = conclude(setup, last, peaks)
+  expect patterns.count_hits(found) == count and not found.is_transition()
+  expect found.cell is some(cell) and (F64(cell.edge) - edge).abs() <= 1e-6
+}
+
 test "the lowest 1,000 lines are all swept" {
   centering = each(Centering.all)
   setup = Setup { centering, wavelength: 1.540598, tolerance: 0.01 }
