@@ -1,8 +1,7 @@
 # Notes
 
 ## Open questions
-- Should `TOLERANCE` be able to reach back to a step that has ended? That would change a report that has been given, against rule 5. So it gets `ERR conflict`, unless it names the tolerance that the step had anyway.
-- Should a planned tolerance be replaceable? For now, a second and different one for the same step gets `ERR conflict`, even before that step begins. The first was confirmed (rule 5), and if it could be replaced, sending it again would undo its replacement (rule 6). So a mistyped one stands for its own step, and can be put right from the next.
+- How far does rule 7 have to hold? It does for 1,500 clients that ask to watch, and while the memory has 45 MB to spare for their requests. More of them delay a new connection, and with less memory a flood of requests gets the acquisition `ERR full` until it's been answered. The lines on watchers below have the figures.
 
 ## Rules that must always hold
 1. Each peak is assigned to at most one reflection. The centering that I declared allows it, and its predicted position is within its own step's tolerance of the peak, as both are reported.
