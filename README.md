@@ -165,7 +165,7 @@ Of the runs in memory (src/run.stet, src/runs.stet, src/moved.stet):
 - A step only takes another cell if it's refined, is within 2% of the last, and has the hits that are listed above. So it never gives up the followed cell for one that hits no more lines.
 
 Of a step that's measured again (src/disputes.stet, src/session.stet):
-- A request that gives the open step another temperature, or another angle for a saved peak, is refused. That connection's requests for the step then change nothing, until it repeats the saved `STEP`. The rule refuses nothing else. That the refusal reads `ERR conflict`, and that each connection keeps its own record from one request to the next, are only tested.
+- A request that gives the open step another temperature, or another angle for a saved peak, is refused. That connection then can't add a peak to the step or end it, until it repeats the saved `STEP`. The rule refuses nothing else, and never a repeat of what's saved. That the refusal reads `ERR conflict`, and that each connection keeps its own record from one request to the next, are only tested.
 
 Of saving (src/journal.stet, src/server.stet):
 - A request changes a run only once the journal has taken it. One that's refused or repeated changes neither.
