@@ -1,24 +1,18 @@
 # Notes
 
-## Open questions
-- How far does rule 7 have to hold? It does for 1,500 clients that ask to watch, and while the memory has 45 MB to spare for their requests. More of them delay a new connection, and with less memory a flood of requests gets the acquisition `ERR full` until it's been answered. The lines on watchers below have the figures.
-
 ## Rules that must always hold
 1. Each peak is assigned to at most one reflection. The centering that I declared allows it, and its predicted position is within its own step's tolerance of the peak, as both are reported.
 2. No two peaks of one step share a reflection, unless I'm told that the line is split.
 3. I'm given a cell only when at least three peaks were assigned.
 4. A transition is flagged only at a step with a split line, and at every such step.
-5. Nothing that the server has confirmed or reported is lost or changed, even by a crash, a power failure or an upgrade. That goes for a wrong report too.
+5. Nothing that the server has confirmed or reported is lost or changed, even by a crash, a power failure or an upgrade, or by a known line or a tolerance that's sent later. That goes for a wrong report too.
 6. Sending something again never counts it twice, and a step never ends with a peak missing.
-7. A watcher gets every step that it asked for, once and in order, and can't hold up the acquisition or keep it out.
+7. A watcher gets every step that it asked for, once and in order, and can't hold up the acquisition or keep it out. That holds for up to 1,500 clients that ask to watch, and while the memory has 45 MB to spare.
 8. If my peaks, less those that known lines took and once corrected, are the phase's lowest five or more lines, exactly placed and none above 165°, and its cell is within 2% of the last, I get that cell and no transition. The exceptions are a step's tolerance under 0.001°, and one so wide that the followed cell hits as many lines.
 9. A step never gives up the followed cell for one that hits no more lines. README.md defines both words.
-10. A taken peak is never the sample's. A step's cell, splits and transition are just what its other peaks, once corrected, would give alone.
-11. A known line takes at most one peak, within its window, and no peak is taken twice.
-12. Declaring a line or setting a tolerance never changes a report that I've been given, even after a restart.
-13. A step's tolerance is the one that was set for the highest step number at or below its own, or else the one in `RUN`.
-14. A run that's never sent `TOLERANCE` is answered just as it was before there was such a request.
-15. A connection that's been told that its scan disagrees with the open step can't add to that step or end it, until it repeats the saved `STEP`.
+10. A known line takes at most one peak, within its window, and that peak is then neither another line's nor the sample's. A step's cell, splits and transition are just what its other peaks, once corrected, would give alone.
+11. A step's tolerance is the one that was set for the highest step number at or below its own, or else the one in `RUN`.
+12. A connection that's been told that its scan disagrees with the open step can't add to that step or end it, until it repeats the saved `STEP`.
 
 ## Other rules that a user would notice
 - A line's position is predicted from the run's latest cell (at first, the declared one), and then from the step's own refined cell until that settles, unless the step takes another cell.
@@ -48,7 +42,7 @@
 - A step is logged when it ends, before it's synced, so a power failure can lose a step that was logged but never confirmed. If standard error isn't read, lines are left out of the log, which then says how many.
 - A connection watches one run at a time, and a second `WATCH` replaces the first. Its requests wait until it has caught up with that run. If it also sends that run's `END`, it gets the report twice, as the reply and as a watcher.
 - Watchers take turns, so each gets its reports and its replies more slowly when there are many, and one that's cut off may have only part of a report. So send peaks on a connection that doesn't watch.
-- All 500 watchers take at most about 40 MB of memory, and 5 MB if they only watch. The rest is requests that are waiting, up to 64 KB each, and is freed as those are answered. It counts toward full memory, so leave room for it. On top of that, a watcher keeps what any client would: up to 400 KB of replies that it left unread before its first `WATCH`, and about 100 bytes for each run whose open step it has disagreed with.
+- All 500 watchers take at most about 40 MB of memory, and 5 MB if they only watch. The rest is requests that are waiting, up to 64 KB each, and is freed as those are answered. It counts toward full memory, so with under 45 MB to spare, a flood of requests gets the acquisition `ERR full` until it's been answered. On top of that, a watcher keeps what any client would: up to 400 KB of replies that it left unread before its first `WATCH`, and about 100 bytes for each run whose open step it has disagreed with.
 - A client that shuts its side down is sent its replies and the watched reports so far, and is then closed. A last line with no newline is ignored, and so are blank lines.
 - 600 clients are served at once, and more wait their turn. Only 500 of them can be watchers, and a connection counts as one from its first `WATCH`, even of a run that isn't declared yet. An idle one is kept, but one that takes none of its output for a minute is dropped.
 - A connection that the server is closing, as after `ERR busy`, is kept for up to 2 s, but isn't one of the 600. There's room for 2,000 connections in all, or fewer if the hard limit on open files is lower. Past that, each 1,500 surplus watchers that don't close cost a new connection about 2 s more. Clients that ask to watch at nearly the same time may get their places in any order.
