@@ -24,7 +24,7 @@ data Options is cli.Cli {
 
 // The exit code is 2 for a bad option, 3 if the journal is in use, 4 if it's damaged, and 1 for any
 // other failure.
-fn main() {
+pub fn main() {
   system.private_file_modes()
   options = cli.read<Options>("cell-tracker")
   folder: Path = options.data?.path() else "data"

@@ -1,5 +1,5 @@
 # A journal to keep reading
-The build of commit a329f41 was sent requests.txt, and was then stopped. data/ is its data folder, and replies.txt is what it answered to `WATCH name 1` and `STATUS name` for each run. src/main.tests expects every later build to answer the same from that folder.
+The build of commit a329f41 was sent requests.txt, and was then stopped. data/ is its data folder, and replies.txt is what it answered to `WATCH name 1` and `STATUS name` for each run. src/scenarios/saved_journals.tests expects every later build to answer the same from that folder.
 
 Don't change these files. To cover something new, save another journal beside this one.
 
