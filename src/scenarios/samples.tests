@@ -3,6 +3,7 @@
 // ## A run's centering, cell and wavelength
 
 pub const silicon = "F 5.431 1.540598"
+pub const ceria = "F 5.4116 1.540598"
 
 // ## Peaks
 
