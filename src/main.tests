@@ -8,6 +8,7 @@ import ./lattice { Centering }
 import ./matching { Setup }
 import ./patterns
 import ./report as analysis
+import ./scenarios/helpers { edge_in }
 import ./units { Wavelength }
 
 with scenarios
@@ -375,11 +376,6 @@ test "README.md's example gives the report that it shows" {
   })
 }
 
-fn edge_in(report: [Text]) -> F64 {
-  line = report.first_where(each => each.starts_with("CELL")) else panic("there's no cell")
-  line.words().list()[1].to_float() else panic("it's a number")
-}
-
 type LineCount = Int where 5 <= it <= 150
 
 test "the lowest lines of any cell within 2% give that cell and no transition, for good" (
@@ -674,301 +670,5 @@ test "taken peaks and the shift are logged" {
         "warn: no shift peaks=0",
         "warn: no cell peaks=0",
       ]
-  })
-}
-
-// ## A change of tolerance
-
-// Barium titanate, with its 200 line split.
-const tetragonal: List<Str> = ["22.156", "31.534", "38.877", "45.034", "45.364"]
-
-fn declare_titanate(name: Str = "r") {
-  expect send("a", "RUN {name} P 4.009 1.540598 0.05\n") == "OK RUN {name}\n"
-}
-
-fn set_tolerance(from: Int, tolerance: Str) {
-  expect send("a", "TOLERANCE r {from} {tolerance}\n") == "OK TOLERANCE r {from}\n"
-}
-
-fn titanate_step(number: Int, peaks: [Str] = tetragonal, name: Str = "r") -> List<Text> {
-  reports_in(send("a", step(number, 100, peaks, name: name)))
-}
-
-// Whether those five peaks were judged at 0.05°.
-fn is_narrow(report: [Text]) -> Bool {
-  report.size == 8
-    and report[4..7]
-      == ["UNASSIGNED 4 45.03400", "UNASSIGNED 5 45.36400", "CELL 4.009047 0.000032 3"]
-}
-
-// Whether they were judged at 0.4°.
-fn is_wide(report: [Text]) -> Bool {
-  report.size == 11
-    and report[1] == "TOLERANCE 0.40000"
-    and report[7..10] == ["CELL 4.008997 0.005318 5", "SPLIT 2 0 0 4 5", "TRANSITION 100.00"]
-}
-
-fn restart() {
-  kill()
-  close("a")
-  start([])
-  expect send("a", "") == ""
-}
-
-test "a tolerance applies from its step on, for watchers too, and in just its own run" {
-  with_server(() => {
-    declare_titanate()
-    expect send("watcher", "WATCH r 1\n") == "OK WATCH r 1\n"
-    first = titanate_step(1)
-    set_tolerance(2, "0.4")
-    expect send("a", "STATUS r\n") == "OK STATUS r next STEP 2\n"
-    second = titanate_step(2)
-    third = titanate_step(3)
-    expect is_narrow(first) and is_wide(second) and is_wide(third)
-    expect reports_in(send("watcher", "")) == first + second + third
-
-    declare_titanate("other")
-    for number in 1..=2 { expect is_narrow(titanate_step(number, name: "other")) }
-  })
-}
-
-test "a ramp can be planned in any order, and outlasts a restart" {
-  with_server(() => {
-    declare_titanate()
-    set_tolerance(5, "0.05")
-    set_tolerance(3, "0.4")
-    restart()
-    reports = [1, 2, 3, 4, 5, 6].map(number => titanate_step(number))
-    for i, report in reports {
-      expect if i + 1 is 3 | 4 { is_wide(report) } else { is_narrow(report) }
-    }
-
-    restart()
-    expect reports_in(send("a", "WATCH r 1\n")) == reports.join([])
-  })
-}
-
-test "a tolerance that's set inside a step applies to all of its peaks" {
-  with_server(() => {
-    declare_titanate()
-    requests =
-      step(1, 100, tetragonal, name: "r").replace("PEAK r 1 5", "TOLERANCE r 1 0.4\nPEAK r 1 5")
-    expect is_wide(reports_in(send("a", requests)))
-  })
-}
-
-test "a peak is assigned at just its step's tolerance, and not past it" {
-  with_server(() => {
-    declare_titanate()
-    set_tolerance(1, "0.01")
-    expect titanate_step(1, ["38.88768"])[1..]
-      == ["TOLERANCE 0.01000", "ASSIGNED 1 38.88768 1 1 1 38.87768", "NOCELL 1", "DONE r 1"]
-    expect titanate_step(2, ["38.88769"]).has("UNASSIGNED 1 38.88769")
-  })
-}
-
-test "the search for a moved cell uses the step's tolerance" {
-  with_server(() => {
-    declare_titanate()
-    peaks: List<Str> = ["21.860", "31.010", "38.312", "44.445", "50.114", "55.199"]
-    expect titanate_step(1, peaks).has("NOCELL 0")
-    set_tolerance(2, "0.1")
-    second = titanate_step(2, peaks)
-    expect second[1] == "TOLERANCE 0.10000" and second.has("CELL 4.070314 0.001639 6")
-    restart()
-    expect reports_in(send("a", "WATCH r 2\n")) == second
-  })
-}
-
-test "a known line keeps its own window" {
-  with_server(() => {
-    declare_titanate()
-    expect send("a", "LINE r 1 holder 2.0 0 0.05\n") == "OK LINE r 1\n"
-    set_tolerance(1, "0.4")
-    expect is_wide(titanate_step(1))
-    set_tolerance(2, "0.001")
-    expect taken_in(titanate_step(2, ["45.350"])) == ["KNOWN 1 45.35000 1 45.30604"]
-  })
-}
-
-test "a bad tolerance is refused, and changes nothing" {
-  with_server(() => {
-    declare_titanate()
-    refusals: List<(Str, Str)> = [
-      ("r 0 0.4", "invalid step"),
-      ("r 1 0", "invalid tolerance"),
-      ("r 1 5.00001", "invalid tolerance"),
-      ("r 1 wide", "invalid tolerance"),
-      ("r/ 1 0.4", "invalid name"),
-      ("nobody 1 0.4", "unknown-run"),
-    ]
-    for (fields, reason) in refusals {
-      expect send("a", "TOLERANCE {fields}\n") == "ERR {reason}\n"
-    }
-
-    expect is_narrow(titanate_step(1))
-    set_tolerance(2, "5")
-    expect titanate_step(2, [])[1..] == ["TOLERANCE 5.00000", "NOCELL 0", "DONE r 2"]
-  })
-}
-
-test "a step that has ended keeps its tolerance and its report" {
-  with_server(() => {
-    declare_titanate()
-    first = titanate_step(1)
-    expect send("a", "TOLERANCE r 1 0.4\n") == "ERR conflict\n"
-    set_tolerance(1, "0.05")
-    second = titanate_step(2)
-    expect is_narrow(second)
-    restart()
-    expect reports_in(send("a", "WATCH r 1\n")) == first + second
-  })
-}
-
-test "a tolerance can be sent again at any time, but can't be replaced" {
-  with_server(() => {
-    declare_titanate()
-    set_tolerance(1, "0.4")
-    set_tolerance(2, "0.05")
-    set_tolerance(Int.max_value(), "5")
-    expect send("a", "TOLERANCE r 1 0.3\n") == "ERR conflict\n"
-    expect is_wide(titanate_step(1))
-    if each(true, false) { restart() }
-    declare_titanate()
-    set_tolerance(1, "0.400001")
-    expect is_narrow(titanate_step(2))
-  })
-}
-
-test "a report can have a tolerance, taken peaks and a shift together" {
-  with_server(() => {
-    declared_so = with_lines("plain", platinum, displaced, "0.05")
-    declare_ceria("r", platinum, "0.2")
-    set_tolerance(1, "0.05")
-    expect ceria_step("r", 1, displaced)[1..]
-      == ["TOLERANCE 0.05000"] + declared_so[1..10] + ["DONE r 1"]
-  })
-}
-
-test "a step's tolerance is logged if it isn't the one that was declared" {
-  with_server(() => {
-    since = checkpoint()
-    declare_titanate()
-    set_tolerance(2, "0.4")
-    set_tolerance(4, "0.05")
-    for number in 1..=4 { _ = titanate_step(number, []) }
-    expect since.log_lines().filter(line => line.contains("tolerance")) == [
-      `info: tolerance used tolerance=0.40000 run="r" step=2 celsius=100.00`,
-      `info: tolerance used tolerance=0.40000 run="r" step=3 celsius=100.00`,
-    ]
-  })
-}
-
-test "whatever fails, a confirmed tolerance is kept" {
-  with_server(() => {
-    declare_titanate()
-    reply = simulate(() => send("b", "TOLERANCE r 1 0.4\n"))
-    power_loss()
-    start([])
-    close("a")
-    report = titanate_step(1)
-    expect is_wide(report) or (is_narrow(report) and not reply.starts_with("OK"))
-  })
-}
-
-test "a tolerance that there's no room for isn't used" {
-  with_server(() => {
-    declare_titanate()
-    if each(true, false) { set_disk_fault(:full) } else { runtime.simulate_memory_shortage(true) }
-    expect send("a", "TOLERANCE r 1 0.4\n") == "ERR full\n"
-    set_disk_fault(:ok)
-    runtime.simulate_memory_shortage(false)
-    wait(5s)
-    expect is_narrow(titanate_step(1))
-  })
-}
-
-test "a tolerance that races a step's end is either used or refused" {
-  with_server(() => {
-    declare_titanate()
-    _ = send("a", step(1, 100, tetragonal, name: "r").replace("END r 1 5\n", ""))
-    requests: List<Str> = ["TOLERANCE r 1 0.4\n", "END r 1 5\n"]
-    first = each(0, 1)
-    replies = simulate(only: [], () => {
-      tasks.map_index(2, i => send("{i}", requests[(first + i) % 2]))
-    })
-
-    report = reports_in(replies[1 - first])
-    expect replies[first] == if is_wide(report) { "OK TOLERANCE r 1\n" } else { "ERR conflict\n" }
-    expect is_wide(report) or is_narrow(report)
-    restart()
-    expect reports_in(send("a", "WATCH r 1\n")) == report
-  })
-}
-
-table Width | degrees: Str {
-  tight     | "0.01000"
-  declared  | "0.05000"
-  loose     | "0.10000"
-  wide      | "0.40000"
-}
-
-table Phase | peaks: List<Str> {
-  absent    | []
-  distorted | tetragonal
-  expanded  | ["21.860", "31.010", "38.312", "44.445", "50.114", "55.199"]
-}
-
-type RampStep = Int where 1 <= it <= 6
-type RampAction = set(RampStep, Width) | measure(Phase) | restart
-type Ramp = List<RampAction> where it.size <= 16
-
-// What was set for the highest step at or below this one, or else what was declared.
-fn width_of(confirmed: [(Int, Width)], number: Int) -> Width {
-  (_, width) = confirmed.filter(((from, _)) => from <= number).max_by(((from, _)) => from)
-    else return :declared
-  width
-}
-
-// The report that step `number` of r is owed, from a new run that's declared with this width.
-fn report_if_declared(width: Width, cell: Str, number: Int, phase: Phase) -> List<Text> {
-  name = "alone{number}"
-  _ = send("a", "RUN {name} P {cell} 1.540598 {width.degrees}\n")
-  var lines =
-    titanate_step(1, phase.peaks, name).map(line => line.replace("{name} 1", "r {number}"))
-  if width is not :declared { lines.insert(1, "TOLERANCE {width.degrees}") }
-  lines
-}
-
-test "on any ramp, a step says what a run that was declared with its tolerance would" (ramp: Ramp) {
-  with_server(() => {
-    var confirmed = List<(Int, Width)>(), reports = List<List<Text>>(), cell = "4.009"
-    declare_titanate()
-    for action in ramp {
-      match action {
-        :set(from, width) => {
-          changes_a_report = List.filled_by(reports.size, i => i + 1).any(ended => {
-            width_of([(from, width)] + confirmed, ended) != width_of(confirmed, ended)
-          })
-
-          if changes_a_report or confirmed.any(((other, own)) => other == from and own != width) {
-            expect send("a", "TOLERANCE r {from} {width.degrees}\n") == "ERR conflict\n"
-          } else {
-            set_tolerance(from, width.degrees)
-            confirmed.push((from, width))
-          }
-        }
-        :measure(phase) => {
-          number = reports.size + 1
-          report = titanate_step(number, phase.peaks)
-          expect report == report_if_declared(width_of(confirmed, number), cell, number, phase)
-          if report.any(line => line.starts_with("CELL")) { cell = "{edge_in(report)}" }
-          reports.push(report)
-        }
-        :restart => restart()
-      }
-    }
-
-    expect reports_in(send("watcher", "WATCH r 1\n")) == reports.join([])
   })
 }

@@ -83,3 +83,8 @@ pub fn reports_in(replies: Str) -> List<Text> {
 }
 
 pub fn taken_in(report: [Text]) -> List<Text> { report.filter(line => line.starts_with("KNOWN")) }
+
+pub fn edge_in(report: [Text]) -> F64 {
+  line = report.first_where(each => each.starts_with("CELL")) else panic("there's no cell")
+  line.words().list()[1].to_float() else panic("it's a number")
+}
