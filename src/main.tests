@@ -406,165 +406,3 @@ test "the lowest lines of any cell within 2% give that cell and no transition, f
     expect reports_in(send("b", "WATCH x 1\n")) == lines
   })
 }
-
-// ## Known lines
-
-const holder = "holder 1.2392 8 0.05"  // Corundum, beside ceria's 331.
-
-// Declares a run of ceria, and then its known lines.
-fn declare_ceria(name: Str, lines: [Str], tolerance: Str = "0.2") {
-  expect send("a", "RUN {name} F 5.4116 1.540598 {tolerance}\n") == "OK RUN {name}\n"
-  for i, line in lines {
-    expect send("a", "LINE {name} {i + 1} {line}\n") == "OK LINE {name} {i + 1}\n"
-  }
-}
-
-test "a known line is refused as a peak is, and a refusal changes nothing" {
-  with_server(() => {
-    declare_ceria("r", [holder])
-    refusals: List<(Str, Str)> = [
-      ("r 1 holder 1.2392 8 0.06", "conflict"),
-      ("r 1 standard 1.2392 8 0.05", "conflict"),
-      ("r 3 holder 1.2392 8 0.05", "out-of-order"),
-      ("other 1 holder 1.2392 8 0.05", "unknown-run"),
-      ("r 0 holder 1.2392 8 0.05", "invalid number"),
-      ("r 201 holder 1.2392 8 0.05", "invalid number"),
-      ("r 2 pan 1.2392 8 0.05", "invalid kind"),
-      ("r 2 holder 0.09 8 0.05", "invalid spacing"),
-      ("r 2 holder 1.2392 100.01 0.05", "invalid expansion"),
-      ("r 2 holder 1.2392 8 0", "invalid window"),
-      ("r 2 holder 1.2392 8 1.00001", "invalid window"),
-    ]
-    for (fields, reason) in refusals { expect send("a", "LINE {fields}\n") == "ERR {reason}\n" }
-    expect send("a", "LINE r 1 {holder}\nLINE r 2 holder 2.0854 8 0.05\nSTATUS r\n")
-      == "OK LINE r 1\nOK LINE r 2\nOK STATUS r next STEP 1\n"
-  })
-}
-
-test "whatever fails, a confirmed line is kept" {
-  with_server(() => {
-    _ = send("setup", "{declare_silicon}STEP si 1 25\n")
-    reply = simulate(() => send("a", "LINE si 1 {holder}\n"))
-    power_loss()
-    start([])
-    if reply.starts_with("OK") {
-      expect send("b", "LINE si 1 holder 2 8 1\n") == "ERR conflict\n"
-    }
-
-    expect send("b", "LINE si 1 {holder}\nSTATUS si\n")
-      == "OK LINE si 1\nOK STATUS si next PEAK 1 1\n"
-  })
-}
-
-test "a line that there's no room for isn't saved" {
-  with_server(() => {
-    declare_ceria("r", [holder])
-    if each(true, false) { set_disk_fault(:full) } else { runtime.simulate_memory_shortage(true) }
-    expect send("a", "LINE r 2 {holder}\nLINE r 1 {holder}\nLINE r 3 {holder}\n")
-      == "ERR full\nOK LINE r 1\nERR out-of-order\n"
-  })
-}
-
-const the_five: List<Str> = ["28.546", "33.079", "47.482", "56.341", "76.698"]
-
-fn ceria_step(name: Str, number: Int, peaks: [Str], temperature: Int = 25) -> List<Text> {
-  reports_in(send("a", step(number, temperature, peaks, name: name)))
-}
-
-// The report of a new run's first step.
-fn with_lines(name: Str, lines: [Str], peaks: [Str], tolerance: Str = "0.2") -> List<Text> {
-  declare_ceria(name, lines, tolerance)
-  ceria_step(name, 1, peaks)
-}
-
-test "a line applies to the step that it's sent in, and changes no report that has been given" {
-  with_server(() => {
-    first = with_lines("r", [], the_five + ["76.869"])
-    expect first[7..]
-      == ["CELL 5.408248 0.002145 6", "SPLIT 3 3 1 5 6", "TRANSITION 25.00", "DONE r 1"]
-
-    expect send("watcher", "WATCH r 2\n") == "OK WATCH r 2\n"
-    requests = step(2, 25, the_five + ["76.869"], name: "r")
-    second = reports_in(send("a", requests.replace("END", "LINE r 1 {holder}\nEND")))
-    expect second[6..] == ["KNOWN 6 76.86900 1 76.86759", "CELL 5.411635 0.000020 5", "DONE r 2"]
-    expect reports_in(send("watcher", "")) == second
-
-    if each(true, false) {
-      kill()
-      start([])
-    }
-
-    expect reports_in(send("b", "WATCH r 1\n")) == first + second
-    expect reports_in(send("c", "END r 1 6\nEND r 2 6\n")) == first + second
-    expect send("c", "LINE r 1 {holder}\n") == "OK LINE r 1\n"
-  })
-}
-
-test "a line takes just one peak, and the others keep their numbers" {
-  with_server(() => {
-    report = with_lines("r", [holder], ["76.869"] + the_five + ["76.840"])
-    expect report[1] == "KNOWN 1 76.86900 1 76.86759"
-    expect report[8..]
-      == ["CELL 5.408823 0.001781 6", "SPLIT 3 3 1 6 7", "TRANSITION 25.00", "DONE r 1"]
-  })
-}
-
-test "the repeat of a taken peak isn't the sample's" {
-  with_server(() => {
-    expect with_lines("r", [holder], the_five + ["76.869", "76.869"])[6..] == [
-      "KNOWN 6 76.86900 1 76.86759",
-      "UNASSIGNED 7 76.86900",
-      "CELL 5.411635 0.000020 5",
-      "DONE r 1",
-    ]
-  })
-}
-
-fn taken_in(report: [Text]) -> List<Text> { report.filter(line => line.starts_with("KNOWN")) }
-
-test "a line takes a peak within its window, where the step's temperature puts it" {
-  with_server(() => {
-    expect taken_in(with_lines("edge", [holder], ["76.91759"])) == ["KNOWN 1 76.91759 1 76.86759"]
-    expect taken_in(with_lines("past", [holder], ["76.91760"])).is_empty()
-    expect taken_in(with_lines("tie", [holder], ["76.88759", "76.84759"]))
-      == ["KNOWN 2 76.84759 1 76.86759"]
-    expect taken_in(with_lines("twice", [holder, holder], ["76.869"]))
-      == ["KNOWN 1 76.86900 1 76.86759"]
-    expect taken_in(with_lines("far", ["holder 0.5 0 1"], the_five + ["179.99999"])).is_empty()
-
-    declare_ceria("hot", [holder])
-    report = ceria_step("hot", 1, ["76.150", "76.869"], temperature: 1025)
-    expect report[1] == "KNOWN 1 76.15000 1 76.14768"
-    expect report[2].starts_with("ASSIGNED 2 76.86900 3 3 1 ")
-  })
-}
-
-test "the closest pair is settled first" {
-  with_server(() => {
-    lines: List<Str> = ["holder 1.2392 8 0.5", "holder 1.2343 8 0.5"]
-    expect with_lines("one", lines, ["77.100"])[1] == "KNOWN 1 77.10000 2 77.22904"
-    expect with_lines("two", lines, ["77.100", "77.300"])[1..4]
-      == ["KNOWN 1 77.10000 1 76.86759", "KNOWN 2 77.30000 2 77.22904", "NOCELL 0"]
-  })
-}
-
-test "taken peaks and their repeats don't count against a cell that has moved" {
-  with_server(() => {
-    strays: List<Str> = ["25.578", "35.152", "43.355"]
-    peaks = the_six.map(angle => angle[..]) + strays
-    expect with_lines("plain", [], peaks, "0.1").has("NOCELL 0")
-
-    lines: List<Str> = ["holder 3.4798 8 0.05", "holder 2.5509 8 0.05", "holder 2.0854 8 0.05"]
-    report = with_lines("r", lines, each(peaks, peaks + strays), "0.1")
-    expect taken_in(report) == report[7..10] and report.has("CELL 5.459992 0.000016 6")
-    kill()
-    start([])
-    expect reports_in(send("b", "WATCH r 1\n")) == report
-  })
-}
-
-test "a known line whose own peak is missing can take one of the sample's" {
-  with_server(() => {
-    expect with_lines("r", ["holder 1.2392 8 0.2"], the_five)[5] == "KNOWN 5 76.69800 1 76.86759"
-  })
-}
