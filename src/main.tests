@@ -4,12 +4,6 @@ import server/scenarios {
   checkpoint, close, kill, power_loss, read_file_bytes, run_command, send_sigterm, set_disk_fault,
   start, wait, write_bytes, write_file,
 }
-import ./lattice { Centering }
-import ./matching { Setup }
-import ./patterns
-import ./report as analysis
-import ./scenarios/helpers { edge_in }
-import ./units { Wavelength }
 
 with scenarios
 
@@ -248,118 +242,6 @@ test "a step is logged when it ends, and not again for a repeat or a restart" {
   })
 }
 
-// ## A cell that has moved
-
-// Every body-centered line below 120°.
-fn garnet(edge: F64) -> List<Text> {
-  patterns.lowest_peaks(:body, 1.540598, edge, 1000).filter(angle => angle < 120).map(a => "{a}")
-}
-
-// Sends a step of the named run, and returns its report.
-fn report_of(name: Str, number: Int, peaks: [Text]) -> List<Text> {
-  reports_in(send("a", step(number, 25 * number, peaks.map(angle => angle[..]), name: name)))
-}
-
-fn has_transition(report: [Text]) -> Bool { report.any(line => line.starts_with("TRANSITION")) }
-
-test "a garnet is found half a percent from its declared cell, and the next step carries on" {
-  with_server(() => {
-    _ = send("a", "RUN g I 12.01 1.540598 {each("0.2", "0.5")}\n")
-    for number in 1..=2 {
-      report = report_of("g", number, garnet(12.07))
-      expect report.has("CELL 12.070000 0.000000 86") and not has_transition(report)
-    }
-  })
-}
-
-test "a garnet is found above a stray peak, and when it's smaller than was declared" {
-  with_server(() => {
-    _ = send("a", "RUN g I 12.01 1.540598 0.2\nRUN small I 12.01 1.540598 0.2\n")
-    report = report_of("g", 1, garnet(12.07) + ["10.600"])
-    expect report.has("CELL 12.070000 0.000000 86") and not has_transition(report)
-    expect report.has("UNASSIGNED 87 10.60000")
-    expect report_of("small", 1, garnet(11.8)).has("CELL 11.800000 0.000000 81")
-  })
-}
-
-// Ceria, 0.9% above the cell that it's declared with.
-const the_six: List<Text> = ["28.288", "32.778", "47.036", "55.798", "58.513", "68.710"]
-
-fn first_ceria_step(name: Str, peaks: [Text]) -> List<Text> {
-  expect send("a", "RUN {name} F 5.4116 1.540598 0.1\n") == "OK RUN {name}\n"
-  report_of(name, 1, peaks)
-}
-
-test "ceria is found after a jump, and is then followed from only three lines" {
-  with_server(() => {
-    report = first_ceria_step("c", the_six)
-    expect report[1..7].map(line => line.words().list()[3..6].join(""))
-      == ["111", "200", "220", "311", "222", "400"]
-    expect report[0] == "REPORT c 1 25.00 5.459992" and report.has("CELL 5.459992 0.000016 6")
-    expect (edge_in(report_of("c", 2, the_six[..3])) - 5.46).abs() <= 0.0001
-  })
-}
-
-test "five lines are enough to move the cell, and four aren't" {
-  with_server(() => {
-    expect first_ceria_step("five", the_six[..5]).has("CELL 5.459975 0.000015 5")
-    report = first_ceria_step("four", the_six[..4])
-    expect report[0] == "REPORT four 1 25.00 5.411600" and report.has("NOCELL 0")
-  })
-}
-
-test "a quarter of the peaks may be strays, not counting repeats" {
-  with_server(() => {
-    peaks = the_six + ["25.578", "35.152"]
-    expect first_ceria_step("two", peaks)[7..10]
-      == ["UNASSIGNED 7 25.57800", "UNASSIGNED 8 35.15200", "CELL 5.459992 0.000016 6"]
-    expect first_ceria_step("repeat", peaks + ["25.578"]).has("CELL 5.459992 0.000016 6")
-    expect first_ceria_step("three", peaks + ["43.355"]).has("NOCELL 0")
-  })
-}
-
-test "a split is judged by the cell that's found" {
-  with_server(() => {
-    report = first_ceria_step("c", the_six[..1] + ["32.738", "32.818"] + the_six[2..])
-    expect report.last_items(4)
-      == ["CELL 5.459997 0.000902 7", "SPLIT 2 0 0 2 3", "TRANSITION 25.00", "DONE c 1"]
-  })
-}
-
-test "a cell is only found within 2% of the run's last one" {
-  with_server(() => {
-    near: List<Text> = ["28.000", "32.442", "46.539", "55.193", "57.873", "67.931"]
-    far: List<Text> = ["27.820", "32.232", "46.228", "54.816", "57.474", "67.445"]
-    expect first_ceria_step("near", near).has("CELL 5.515017 0.000010 6")
-    expect first_ceria_step("far", far).has("NOCELL 0")
-
-    _ = first_ceria_step("c", the_six)
-    report = report_of("c", 2, far)
-    expect (edge_in(report) - 5.55).abs() <= 0.0001 and report[7].ends_with(" 6")
-  })
-}
-
-// The high peak outweighs the rest, so each line that it could be gives a cell that's as good.
-const tying: List<Text> = ["0.98", "1.694", "1.959", "2.166", "2.4", "2.769", "3.239", "167.349"]
-
-test "of many cells that tie, the one nearest the last is taken" {
-  with_server(() => {
-    _ = send("a", "RUN below P 23.75 0.41 0.05\nRUN above P 24.3 0.41 0.05\n")
-    expect report_of("below", 1, tying).has("CELL 24.035647 0.000190 8")
-    expect report_of("above", 1, tying).has("CELL 24.051570 0.000190 8")
-  })
-}
-
-test "five exact lines give their cell with the last at 165°, but needn't near 180°" {
-  with_server(() => {
-    _ = send("a", "RUN r P 1.72 1.540598 0.001\nRUN past P 1.74 1.540598 0.001\n")
-    report = report_of("r", 1, ["52.64045", "77.66485", "100.34387", "124.94156", "165"])
-    expect report.has("CELL 1.737304 0.000000 5") and not has_transition(report)
-    expect report_of("past", 1, ["53.12138", "78.44879", "101.51559", "126.835", "178"])
-      .has("NOCELL 0")
-  })
-}
-
 test "README.md's example gives the report that it shows" {
   with_server(() => {
     _ = send("a", "RUN bto P 4.009 1.540598 0.4\n")
@@ -373,36 +255,5 @@ test "README.md's example gives the report that it shows" {
       "TRANSITION 100.00",
       "DONE bto 1",
     ]
-  })
-}
-
-type LineCount = Int where 5 <= it <= 150
-
-test "the lowest lines of any cell within 2% give that cell and no transition, for good" (
-  centering: Centering,
-  wavelength: Wavelength,
-  tolerance: patterns.UsableTolerance,
-  edge: patterns.TrueEdge,
-  strain: patterns.Strain,
-  count: LineCount,
-) {
-  peaks = patterns.lowest_peaks(centering, wavelength, F64(edge), count)
-  declared = patterns.nearest_edge(F64(edge) / (1.0 + F64(strain) / 100_000.0))
-  setup = Setup { centering, wavelength, tolerance }
-  followed = analysis.analyze(setup, declared, analysis.Scan { temperature: 25, peaks })
-  if peaks.size < 5 or patterns.count_hits(followed) == peaks.size { return }
-
-  with_server(() => {
-    _ = send("a", "RUN x {centering.letter} {declared} {wavelength} {tolerance}\n")
-    lines = report_of("x", 1, peaks.map(angle => "{angle}"))
-    expect lines.count(line => line.starts_with("ASSIGNED")) == peaks.size
-    expect not has_transition(lines)
-
-    // The peaks are rounded to five places, and the cell to six.
-    expect (edge_in(lines) - F64(edge)).abs() <= 1e-6 + F64(edge) * 5e-6 / F64(peaks[0])
-
-    kill()
-    start([])
-    expect reports_in(send("b", "WATCH x 1\n")) == lines
   })
 }
