@@ -88,3 +88,5 @@ pub fn edge_in(report: [Text]) -> F64 {
   line = report.first_where(each => each.starts_with("CELL")) else panic("there's no cell")
   line.words().list()[1].to_float() else panic("it's a number")
 }
+
+pub fn has_transition(report: [Text]) -> Bool { report.any(line => line.starts_with("TRANSITION")) }

@@ -5,7 +5,9 @@ import ../matching { Setup }
 import ../patterns
 import ../report as analysis
 import ../units { Wavelength }
-import ./helpers { declare, edge_in, measure, reports_in, restart, send, with_server }
+import ./helpers {
+  declare, edge_in, has_transition, measure, reports_in, restart, send, with_server,
+}
 import ./samples { ceria, expanded_ceria }
 
 with scenarios
@@ -16,8 +18,6 @@ const garnet = "I 12.01 1.540598"
 fn garnet_peaks(edge: F64) -> List<Text> {
   patterns.lowest_peaks(:body, 1.540598, edge, 1000).filter(angle => angle < 120).map(a => "{a}")
 }
-
-fn has_transition(report: [Text]) -> Bool { report.any(line => line.starts_with("TRANSITION")) }
 
 test "a garnet is found half a percent from its declared cell, and the next step carries on" {
   with_server(() => {
