@@ -1,9 +1,10 @@
 // The report that a step's end is answered with, and what's logged of it.
 import server/scenarios { checkpoint }
 import ./helpers {
-  declare, has_transition, measure, reports_in, restart, send, whole_step, with_server,
+  declare, has_transition, measure, reports_in, restart, send, set_tolerance, whole_step,
+  with_server,
 }
-import ./samples { silicon, silicon_peaks, titanate }
+import ./samples { ceria, platinum, silicon, silicon_peaks, titanate }
 
 with scenarios
 
@@ -42,6 +43,36 @@ test "a transition is flagged at the temperature where a line splits, and not be
     expect measure("si", 2, 50, ["28.44", "47.25", "56.12", "47.35"]).last_items(3)
       == ["SPLIT 2 2 0 2 4", "TRANSITION 50.00", "DONE si 2"]
     expect not has_transition(measure("si", 3, 75, silicon_peaks))
+  })
+}
+
+test "a report has each kind of line in its place" {
+  with_server(() => {
+    declare("all", ceria, "0.05", platinum[..2])
+    set_tolerance("all", 1, "0.2")
+    peaks: List<Text> = [
+      "39.853", "47.614", "10", "28.643", "33.136", "46.331", "33.216", "47.534", "28.643",
+    ]
+    report = measure("all", 1, 25, peaks)
+    expect report[..2] == ["REPORT all 1 25.00 5.411586", "TOLERANCE 0.20000"]
+    for number in 1..=9 {
+      verdict = match number {
+        1 | 6 => "KNOWN"
+        3 | 9 => "UNASSIGNED"
+        else => "ASSIGNED"
+      }
+
+      expect report[number + 1].starts_with("{verdict} {number} {peaks[number - 1]}")
+    }
+
+    expect report[11..] == [
+      "SHIFT 0.10011 2",
+      "CELL 5.411586 0.002384 5",
+      "SPLIT 2 0 0 5 7",
+      "SPLIT 2 2 0 2 8",
+      "TRANSITION 25.00",
+      "DONE all 1",
+    ]
   })
 }
 

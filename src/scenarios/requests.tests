@@ -1,8 +1,8 @@
 // How requests are read, repeated and refused.
 import tasks
 import server/scenarios { close, write_bytes }
-import ./helpers { declare, send, with_server }
-import ./samples { silicon }
+import ./helpers { declare, open_step, send, with_server }
+import ./samples { ceria, silicon }
 
 with scenarios
 
@@ -34,6 +34,36 @@ test "a line that's too long closes the connection" {
   with_server(() => {
     reply = write_bytes("a", "{"x".repeat(513)}{each("", "\n")}", 1s)
     expect reply.bytes() == "ERR too-long\n" and reply.is_closed()
+  })
+}
+
+test "a request may be 512 bytes long, and no longer" {
+  with_server(() => {
+    declare("r", ceria, "0.3")
+    expect send("a", "{"STATUS r".pad_end(512)}\n") == "OK STATUS r next STEP 1\n"
+    reply = write_bytes("a", "{"STATUS r".pad_end(513)}\n", 1s)
+    expect reply.bytes() == "ERR too-long\n" and reply.is_closed()
+  })
+}
+
+test "a step may have 1,000 peaks, and no more" {
+  with_server(() => {
+    declare("r", ceria, "0.3")
+    _ = send("a", open_step("r", 1, 25, List.filled_by(1000, _ => Text("10"))))
+    expect send("a", "STATUS r\nPEAK r 1 1001 10\n")
+      == "OK STATUS r next PEAK 1 1001\nERR invalid peak\n"
+    peak_lines = List.filled_by(1000, i => "UNASSIGNED {i + 1} 10.00000\n").join("")
+    expect send("a", "END r 1 1000\n")
+      == "OK END r 1\nREPORT r 1 25.00 5.411600\n{peak_lines}NOCELL 0\nDONE r 1\n"
+  })
+}
+
+test "of several bad fields, one is named" {
+  with_server(() => {
+    expect send("a", "RUN a/b X 0 0 0\n") == "ERR invalid name\n"
+    expect send("a", "RUN x X 0 0 0\n") == "ERR invalid centering\n"
+    expect send("a", "RUN x F 0 0 0\n") == "ERR invalid wavelength\n"
+    expect send("a", "STEP a/b 0 25\n") == "ERR invalid step\n"
   })
 }
 

@@ -2,7 +2,8 @@
 import random
 import server/scenarios
 import ./helpers {
-  declare, measure, open_step, peak_requests, reports_in, send, whole_step, with_server,
+  declare, measure, open_step, peak_requests, reports_in, restart, send, set_tolerance, whole_step,
+  with_server,
 }
 import ./samples { ceria, silicon }
 
@@ -59,6 +60,24 @@ test "neither a resend nor a conflict with a step that has ended stops the open 
     expect reports_in(send("a", rest)).has("CELL 5.429991 0.000016 6")
   })
 }
+
+test "a stopped connection may still send the run's other requests, and a restart frees the step" {
+  with_server(() => {
+    begin_cold_scan()
+    expect send("a", "STEP r 1 300\n") == "ERR conflict\n"
+    set_tolerance("r", 1, "0.1")
+    expect send("a", "LINE r 1 holder 1.2392 8 0.05\n") == "OK LINE r 1\n"
+    expect send("a", "STEP r 2 300\nEND r 1 3\n") == "ERR out-of-order\nERR conflict\n"
+
+    restart()
+    replies = send("a", "END r 1 3\n")
+    expect replies.starts_with("OK END r 1\n")
+    report = reports_in(replies)
+    expect report.has("TOLERANCE 0.10000") and report.has("CELL 5.411617 0.000010 3")
+  })
+}
+
+// ## Drawn scans and requests
 
 // A scan that's sent whole and without waiting, though its END may never come. There's little to
 // choose from, so that two scans often agree in part.

@@ -2,7 +2,7 @@
 import tasks
 import server/scenarios { close, wait, write_bytes }
 import ./helpers { declare, measure, reports_in, restart, send, whole_step, with_server }
-import ./samples { silicon, silicon_peaks }
+import ./samples { ceria, silicon, silicon_peaks }
 
 with scenarios
 
@@ -22,6 +22,15 @@ test "a watcher gets the steps that it missed, and then each one as it ends" {
     third = reports_in(send("a", cubic_step(3)))
     expect reports_in(send("watcher", "")) == third
     expect send("early", "") == ""
+  })
+}
+
+test "a WATCH that's refused leaves the one before it in place" {
+  with_server(() => {
+    declare("r", ceria, "0.3")
+    expect send("watcher", "WATCH r 1\nWATCH nobody 1\n") == "OK WATCH r 1\nERR unknown-run\n"
+    report = measure("r", 1, 25, [])
+    expect report.last() == "DONE r 1" and reports_in(send("watcher", "")) == report
   })
 }
 
