@@ -6,6 +6,7 @@ import ./protocol { Request }
 import ./run { Refusal, Run, StepNumber }
 import ./runs { Name, Runs }
 import ./step_log
+import ./wording
 
 const max_line_size = 512
 
@@ -26,9 +27,9 @@ fn Place.run_with_news(self, runs: Runs) -> read Run? {
 
 // Moves on by one line of its next report, which `run` has, and returns that line.
 fn Place.take_line(edit self, run: Run) -> Text {
-  line = protocol.report_line(@name, run, @next_step, @lines_done)
+  line = wording.report_line(@name, run, @next_step, @lines_done)
   @lines_done += 1
-  if @lines_done == protocol.line_count(run, @next_step) {
+  if @lines_done == wording.line_count(run, @next_step) {
     @next_step += 1
     @lines_done = 0
   }
@@ -195,9 +196,9 @@ fn Session.answer(edit self, edit runs: Runs, request: Request) -> Text {
         @ending = Place { name, next_step: step }
       }
 
-      protocol.confirmation(entry)
+      wording.confirmation(entry)
     }
-    :status(name) => protocol.status(name, runs.get(name))
+    :status(name) => wording.status(name, runs.get(name))
     :watch(name, next_step) => {
       _ = runs.get(name)  // This refuses a run that hasn't been declared.
       @watch = Place { name, next_step }
