@@ -3,10 +3,10 @@
 import ./disputes { Disputes }
 import ./journal
 import ./protocol { Request }
-import ./run { Refusal, Run, StepNumber }
-import ./runs { Name, Runs }
+import ./run { Refusal, Run }
+import ./runs { Runs }
 import ./step_log
-import ./wording
+import ./wording { ReportCursor }
 
 const max_line_size = 512
 
@@ -15,27 +15,12 @@ type TooLong {}
 // A session stops working once it's owed this much, so a client that doesn't read costs little.
 const output_batch_size = 64 << 10
 
-// A session only keeps its place in a run's reports, so it can fall any way behind without a queue
-// growing.
-data Place { name: Name, next_step: StepNumber, lines_done: Size = 0 }
-
-// Its run, if that has a report for it.
-fn Place.run_with_news(self, runs: Runs) -> read Run? {
-  run = runs.get(@name) catch _ { panic("a run is never removed") }
-  if @next_step <= run.ended.size { run } else { none }
+fn run_of(report: ReportCursor, runs: Runs) -> read Run {
+  runs.get(report.name) catch _ { panic("a run is never removed") }
 }
 
-// Moves on by one line of its next report, which `run` has, and returns that line.
-fn Place.take_line(edit self, run: Run) -> Text {
-  line = wording.report_line(@name, run, @next_step, @lines_done)
-  @lines_done += 1
-  if @lines_done == wording.line_count(run, @next_step) {
-    @next_step += 1
-    @lines_done = 0
-  }
-
-  line
-}
+// Whether the report's step has ended, so that there's something to send.
+fn is_ready(report: ReportCursor, run: Run) -> Bool { report.step <= run.ended.size }
 
 // What the server can spare for a watcher in one round, given how many others there are.
 pub data Allowance {
@@ -49,8 +34,9 @@ pub type Session {
   line: List<u8> = [],   // What's been taken of the next line.
   has_input_ended: Bool = false,
   is_dismissed: Bool = false,
-  ending: Place? = none,  // What's left of the report that answers an `END`.
-  watch: Place? = none,
+  end_report: ReportCursor? = none,  // What's left of the report that answers an `END`.
+  // A watcher only keeps its place, so it can fall any way behind without a queue growing.
+  watched_report: ReportCursor? = none,
   disputes: Disputes = Disputes.new(),
   pub readonly is_watcher: Bool = false,  // It has asked to watch, if only a run that's to come.
   pub readonly output: Text = "",
@@ -77,8 +63,8 @@ pub fn Session.withdraw_output(edit self) {
 // Whether `work` has anything left to do.
 pub fn Session.has_work(self, runs: Runs) -> Bool {
   not @input.is_empty()
-    or @ending is not none
-    or (@watch is some(watch) and watch.run_with_news(runs) is not none)
+    or @end_report is not none
+    or (@watched_report is some(report) and is_ready(report, run_of(report, runs)))
 }
 
 // Whether nothing more will be added to the output.
@@ -92,15 +78,16 @@ pub fn Session.is_over(self, runs: Runs) -> Bool {
 pub fn Session.work(edit self, edit runs: Runs, allowance: Allowance) {
   var taken = 0
   while not @is_watcher or @output.size + taken < allowance.share {
-    if edit @ending is some(ending) {
-      @output.add(ending.take_line(ending.run_with_news(runs) else panic("its step has ended")))
-      if ending.lines_done == 0 { @ending = none }
+    if edit @end_report is some(report) {
+      @output.add(report.next_line(run_of(report, runs)))
+      if report.is_finished() { @end_report = none }
       continue
     }
 
     if @output.size >= output_batch_size { break }
-    if edit @watch is some(watch) and watch.run_with_news(runs) is some(run) {
-      @output.add(watch.take_line(run))
+    if edit @watched_report is some(report) and is_ready(report, run_of(report, runs)) {
+      @output.add(report.next_line(run_of(report, runs)))
+      if report.is_finished() { report = ReportCursor(report.name, report.step + 1) }
       continue
     }
 
@@ -130,8 +117,8 @@ fn Session.drop_input(edit self) {
 fn Session.dismiss(edit self, reason: Str) {
   @output.add("ERR {reason}\n")
   @drop_input()
-  @ending = none
-  @watch = none
+  @end_report = none
+  @watched_report = none
   @is_dismissed = true
 }
 
@@ -193,7 +180,7 @@ fn Session.answer(edit self, edit runs: Runs, request: Request) -> Text {
       is_new = journal.add(edit runs, entry)
       if entry is :change(name, :end(step, _)) {
         if is_new { step_log.write(name, runs.get(name), step) }
-        @ending = Place { name, next_step: step }
+        @end_report = ReportCursor(name, step)
       }
 
       wording.confirmation(entry)
@@ -201,8 +188,8 @@ fn Session.answer(edit self, edit runs: Runs, request: Request) -> Text {
     :status(name) => wording.status(name, runs.get(name))
     :watch(name, next_step) => {
       _ = runs.get(name)  // This refuses a run that hasn't been declared.
-      @watch = Place { name, next_step }
-      "OK WATCH {name} {next_step}\n"
+      @watched_report = ReportCursor(name, next_step)
+      wording.watching(name, next_step)
     }
   }
 }

@@ -27,52 +27,63 @@ pub fn status(name: Name, run: Run) -> Text {
   "OK STATUS {name} next PEAK {step} {scan.peaks.size + 1}\n"
 }
 
+pub fn watching(name: Name, step: StepNumber) -> Text { "OK WATCH {name} {step}\n" }
+
 // ## Reports
 
-// A report has a heading, perhaps a tolerance, its peaks, perhaps a shift, its cell, its split
-// lines, perhaps a transition, and an end.
-pub fn line_count(run: Run, step: StepNumber) -> Int {
-  report = run.ended[step - 1].sample
-  lines_before_cell(run, step)
-    + report.split_lines.size
-    + if report.is_transition() { 3 } else { 2 }
-}
+// The kinds of line in a report, in the order that they're sent.
+type LineKind = heading | tolerance | peak | shift | cell | split | transition | done
 
-fn lines_before_peaks(run: Run, step: StepNumber) -> Int {
-  if run.changed_tolerance(step) is none { 1 } else { 2 }
-}
-
-fn lines_before_cell(run: Run, step: StepNumber) -> Int {
+// How many lines of this kind an ended step's report has.
+fn LineKind.count(self, run: Run, step: StepNumber) -> Size {
   found = run.ended[step - 1]
-  lines_before_peaks(run, step)
-    + found.sent().peaks.size
-    + if found.shift() is none { 0 } else { 1 }
+  match self {
+    :heading | :cell | :done => 1
+    :tolerance => if run.changed_tolerance(step) is none { 0 } else { 1 }
+    :peak => found.sent().peaks.size
+    :shift => if found.shift() is none { 0 } else { 1 }
+    :split => found.sample.split_lines.size
+    :transition => if found.sample.is_transition() { 1 } else { 0 }
+  }
 }
 
-// One line of a report, counted from 0, so that a long one can be sent a little at a time.
-pub fn report_line(name: Name, run: Run, step: StepNumber, at: Int) -> Text {
-  require 0 <= at < line_count(run, step)
+// A place in one step's report, so that a long one can be sent a little at a time.
+pub type ReportCursor {
+  pub readonly name: Name,
+  pub readonly step: StepNumber,
+  kind: LineKind? = LineKind.all[0],  // That of the next line, or none after the last.
+  index: Size = 0,                    // Which of the lines of that kind is next.
+}
 
-  found = run.ended[step - 1]
+pub fn ReportCursor.new(name: Name, step: StepNumber) -> ReportCursor {
+  ReportCursor { name, step }
+}
+
+pub fn ReportCursor.is_finished(self) -> Bool { @kind is none }
+
+// Words the next line, and moves past it. `run` is the named run, in which the step has ended.
+pub fn ReportCursor.next_line(edit self, run: Run) -> Text {
+  line = @word_line(run.ended[@step - 1])
+  @index += 1
+  while @kind is some(kind) and @index == kind.count(run, @step) {
+    @kind = LineKind.all.get(Int(kind) + 1)
+    @index = 0
+  }
+
+  line
+}
+
+fn ReportCursor.word_line(self, found: Findings) -> Text {
   report = found.sample
-  peaks_at = lines_before_peaks(run, step)
-  cell_at = lines_before_cell(run, step)
-  if at == 0 {
-    "REPORT {name} {step} {report.scan.temperature} {report.reference}\n"
-  } else if at < peaks_at {
-    "TOLERANCE {report.setup.tolerance}\n"
-  } else if at < peaks_at + found.sent().peaks.size {
-    peak_line(found, at - peaks_at + 1)
-  } else if at < cell_at and found.shift() is some(measured) {
-    shift_line(measured)
-  } else if at == cell_at {
-    cell_line(report)
-  } else if report.split_lines.get(at - cell_at - 1) is some(line) {
-    "SPLIT {describe_split(found, line)}\n"
-  } else if at < line_count(run, step) - 1 {
-    "TRANSITION {report.scan.temperature}\n"
-  } else {
-    "DONE {name} {step}\n"
+  match @kind else panic("a finished report has no next line") {
+    :heading => "REPORT {@name} {@step} {report.scan.temperature} {report.reference}\n"
+    :tolerance => "TOLERANCE {report.setup.tolerance}\n"
+    :peak => peak_line(found, @index + 1)
+    :shift => shift_line(found.shift() else panic("it has been counted"))
+    :cell => cell_line(report)
+    :split => "SPLIT {describe_split(found, report.split_lines[@index])}\n"
+    :transition => "TRANSITION {report.scan.temperature}\n"
+    :done => "DONE {@name} {@step}\n"
   }
 }
 

@@ -4,7 +4,9 @@ import ./units { Angle, Angstroms, Celsius, Degrees, Edge, Temperature, Toleranc
 
 // The whole text of a report, which the server only ever words a line at a time.
 pub fn report_lines(name: Name, run: Run, step: StepNumber) -> Text {
-  List.filled_by(line_count(run, step), at => report_line(name, run, step, at)).join("")
+  var cursor = ReportCursor(name, step), text = ""
+  while not cursor.is_finished() { text.add(cursor.next_line(run)) }
+  text
 }
 
 // ## What a client reads
