@@ -1,16 +1,13 @@
 // One client's conversation: the bytes that it has sent, and the text that it's owed. Nothing here
 // waits or touches a socket.
 import ./disputes { Disputes }
+import ./inbox { Inbox, TooLong }
 import ./journal
 import ./protocol { Request }
 import ./run { Refusal, Run }
 import ./runs { Runs }
 import ./step_log
 import ./wording { ReportCursor }
-
-const max_line_size = 512
-
-type TooLong {}
 
 // A session stops working once it's owed this much, so a client that doesn't read costs little.
 const output_batch_size = 64 << 10
@@ -29,9 +26,7 @@ pub data Allowance {
 }
 
 pub type Session {
-  input: List<u8> = [],
-  taken_size: Size = 0,  // How much of the input has been taken. It's freed when it all has.
-  line: List<u8> = [],   // What's been taken of the next line.
+  input: Inbox = Inbox.new(),
   has_input_ended: Bool = false,
   is_dismissed: Bool = false,
   end_report: ReportCursor? = none,  // What's left of the report that answers an `END`.
@@ -45,7 +40,7 @@ pub type Session {
 pub fn Session.new() -> Session { Session {} }
 
 pub fn Session.receive(edit self, bytes: [u8]) {
-  if not @is_dismissed { @input.extend(bytes) }
+  if not @is_dismissed { @input.add(bytes) }
 }
 
 // A last line with no newline is never answered, since it may have been cut off inside a number.
@@ -62,7 +57,7 @@ pub fn Session.withdraw_output(edit self) {
 
 // Whether `work` has anything left to do.
 pub fn Session.has_work(self, runs: Runs) -> Bool {
-  not @input.is_empty()
+  @input.has_unread()
     or @end_report is not none
     or (@watched_report is some(report) and is_ready(report, run_of(report, runs)))
 }
@@ -91,32 +86,16 @@ pub fn Session.work(edit self, edit runs: Runs, allowance: Allowance) {
       continue
     }
 
-    next = @take_line() catch TooLong(_) { return @dismiss("too-long") }
+    next = @input.read_line() catch TooLong(_) { return @dismiss("too-long") }
     line = next else break
     taken += line.size + 1
     @answer_line(edit runs, line, allowance.may_watch)
   }
 }
 
-// Returns the next line without its newline, once all of it has come.
-fn Session.take_line(edit self) -> List<u8>? {
-  (piece, after) = @input[@taken_size..].cut('\n')
-  if @line.size + piece.size > max_line_size { fail TooLong {} }
-  @line.extend(piece)
-  is_whole = after is not none
-  @taken_size += piece.size + 1
-  if @taken_size >= @input.size { @drop_input() }
-  if is_whole { replace(edit @line, []) } else { none }
-}
-
-fn Session.drop_input(edit self) {
-  @input = []
-  @taken_size = 0
-}
-
 fn Session.dismiss(edit self, reason: Str) {
   @output.add("ERR {reason}\n")
-  @drop_input()
+  @input = Inbox.new()
   @end_report = none
   @watched_report = none
   @is_dismissed = true
