@@ -27,6 +27,7 @@ pub fn Runs.new() -> Runs {
 }
 
 pub fn Runs.get(self, name: Name) -> read Run {
+  from self
   claim succeeds == @by_name.has(name)
   claim if succeeds { @by_name.get(name) == result }
 

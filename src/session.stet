@@ -9,15 +9,9 @@ import ./runs { Runs }
 import ./step_log
 import ./wording { ReportCursor }
 
-// A session stops working once it's owed this much, so a client that doesn't read costs little.
+// Once a client is owed this much, its requests and watched reports wait, so one that doesn't read
+// costs little. Only `write_end_report` goes on past it.
 const output_batch_size = 64 << 10
-
-fn run_of(report: ReportCursor, runs: Runs) -> read Run {
-  runs.get(report.name) catch _ { panic("a run is never removed") }
-}
-
-// Whether the report's step has ended, so that there's something to send.
-fn is_ready(report: ReportCursor, run: Run) -> Bool { report.step <= run.ended.size }
 
 // What the server can spare for a watcher in one round, given how many others there are.
 pub data Allowance {
@@ -67,31 +61,60 @@ pub fn Session.is_over(self, runs: Runs) -> Bool {
   @is_dismissed or (@has_input_ended and not @has_work(runs))
 }
 
-// Catches up with the watched run and answers requests, until there's a batch of output or a
-// watcher has had its share. A request waits until it has caught up, so no reply comes in the
-// middle of a report.
+// Answers requests until there's a batch of output, or a watcher has had its share. Any reports
+// that are owed go first, so no reply comes in the middle of one.
 pub fn Session.work(edit self, edit runs: Runs, allowance: Allowance) {
-  var taken = 0
-  while not @is_watcher or @output.size + taken < allowance.share {
-    if edit @end_report is some(report) {
-      @output.add(report.next_line(run_of(report, runs)))
-      if report.is_finished() { @end_report = none }
-      continue
-    }
-
-    if @output.size >= output_batch_size { break }
-    if edit @watched_report is some(report) and is_ready(report, run_of(report, runs)) {
-      @output.add(report.next_line(run_of(report, runs)))
-      if report.is_finished() { report = ReportCursor(report.name, report.step + 1) }
-      continue
-    }
+  var output_share = allowance.share  // What's left of it after the requests that have been read.
+  loop {
+    @write_end_report(runs, output_share)
+    @write_watched_reports(runs, output_share)
+    if not @has_room(output_share) { return }
 
     next = @input.read_line() catch TooLong(_) { return @dismiss("too-long") }
-    line = next else break
-    taken += line.size + 1
+    line = next else return
+    output_share -= line.size + 1
     @answer_line(edit runs, line, allowance.may_watch)
   }
 }
+
+// Only a watcher is held to a share.
+fn Session.is_within_share(self, share: Int) -> Bool { not @is_watcher or @output.size < share }
+
+fn Session.has_room(self, share: Int) -> Bool {
+  @is_within_share(share) and @output.size < output_batch_size
+}
+
+// ## Reports
+
+// This report is part of a reply, so it may overrun the batch. A client that isn't watching then
+// gets all of it in the same round as its `OK`, and neither a shutdown nor a failing disk can come
+// between the two. The overrun is at most one report, since no request is read after it.
+fn Session.write_end_report(edit self, runs: Runs, share: Int) {
+  run = run_of(@end_report else return, runs)
+  while @is_within_share(share) and edit @end_report is some(report) {
+    @output.add(report.next_line(run))
+    if report.is_finished() { @end_report = none }
+  }
+}
+
+fn Session.write_watched_reports(edit self, runs: Runs, share: Int) {
+  run = run_of(@watched_report else return, runs)
+  while @has_room(share) and edit @watched_report is some(report) and is_ready(report, run) {
+    @output.add(report.next_line(run))
+    if report.is_finished() { report = ReportCursor(report.name, report.step + 1) }
+  }
+}
+
+fn run_of(report: ReportCursor, runs: Runs) -> read Run {
+  from runs
+
+  runs.get(report.name) catch _ { panic("a run is never removed") }
+}
+
+// Whether the report's step has ended, so that there's something to send.
+fn is_ready(report: ReportCursor, run: Run) -> Bool { report.step <= run.ended.size }
+
+// ## Requests
 
 fn Session.dismiss(edit self, reason: Str) {
   @output.add("ERR {reason}\n")
