@@ -17,7 +17,7 @@ pub spec fn Disputes.has(self, name: Text, step: Int) -> Bool { @step_by_run.get
 // Whether a change is a `STEP`, `PEAK` or `END` of the run's open step.
 pub spec fn is_of_open_step(run: Run, change: Change) -> Bool {
   run.open is not none and match change {
-    :begin(step, _) | :peak(step, _, _) | :end(step, _) => step == run.ended.size + 1
+    :begin(step, _) | :peak(step, _, _) | :end(step, _) => step == run.current_step()
     :line(_, _) | :tolerance(_, _) => false
   }
 }
@@ -34,14 +34,14 @@ pub spec fn disagrees(run: Run, change: Change) -> Bool {
 // Refuses a change that disagrees with the open step. From then on, it only lets through repeats of
 // what that step has, until one of them is its beginning.
 pub fn Disputes.check(edit self, name: Name, run: Run, change: Change) fails Refusal {
-  spec next = run.ended.size + 1
+  spec current = run.current_step()
   claim fails
     == (disagrees(run, change)
-      or ((old self).has(name, next) and is_of_open_step(run, change) and not run.holds(change)))
+      or ((old self).has(name, current) and is_of_open_step(run, change) and not run.holds(change)))
 
-  claim @has(name, next)
+  claim @has(name, current)
     == (disagrees(run, change)
-      or ((old self).has(name, next)
+      or ((old self).has(name, current)
         and not (change is :begin(_, _) and is_of_open_step(run, change))))
 
   claim every other: Text, step: Int {
@@ -49,7 +49,7 @@ pub fn Disputes.check(edit self, name: Name, run: Run, change: Change) fails Ref
   }
 
   saved = run.open else return
-  step = run.ended.size + 1
+  step = run.current_step()
   is_disputed = @step_by_run.get(name) == step
   agrees = match change {
     :begin(its_step, temperature) if its_step == step => temperature == saved.temperature

@@ -34,7 +34,7 @@ pub type Run {
   pub readonly known_lines: List<KnownLine> = [],
   pub readonly tolerances: Map<Int, Tolerance> = Map(),  // By the step that each applies from.
   pub readonly ended: List<Findings> = [],
-  pub readonly open: Scan? = none,  // The step after those that have ended, if it has begun.
+  pub readonly open: Scan? = none,  // The current step, if it has begun.
   latest_edge: Edge,                // From the last step that had a cell, or else as declared.
 }
   // Every step was judged by the centering and wavelength that were declared, and by its own
@@ -81,8 +81,19 @@ pub fn Run.new(declaration: Declaration) -> Run {
   Run { declaration, latest_edge: declaration.cell }
 }
 
-pub fn Run.scan(self, step: StepNumber) -> read Scan? {
-  if step == @ended.size + 1 { @open } else { (try @ended.get(step - 1)).sent() }
+// The step that's open, or else the one that's to begin next.
+pub fn Run.current_step(self) -> StepNumber {
+  // Both the code and the claims count steps by this, so a slip here would fool both.
+  claim result == @ended.size + 1
+
+  @ended.size + 1
+}
+
+// Whether the step has begun, and hasn't ended.
+pub fn Run.is_open(self, step: Int) -> Bool { @open is not none and step == @current_step() }
+
+fn Run.scan(self, step: StepNumber) -> read Scan? {
+  if step == @current_step() { @open } else { (try @ended.get(step - 1)).sent() }
 }
 
 // Whether the run has just what a change says: that temperature for the step, that angle in that
@@ -101,18 +112,18 @@ pub spec fn Run.holds(self, change: Change) -> Bool {
 
 spec fn Run.held_scan(self, step: StepNumber) -> Scan? {
   if step <= @ended.size { return @ended[step - 1].sent() }
-  if step == @ended.size + 1 { @open } else { none }
+  if step == @current_step() { @open } else { none }
 }
 
 // Whether a change carries on from where the run has got to. A tolerance may be set once for any
 // step, unless that step has ended with another.
 pub spec fn Run.awaits(self, change: Change) -> Bool {
   match change {
-    :begin(step, _) => step == @ended.size + 1 and @open is none
+    :begin(step, _) => step == @current_step() and @open is none
     :peak(step, number, _) =>
-      step == @ended.size + 1 and @open is some(scan) and number == scan.peaks.size + 1
+      step == @current_step() and @open is some(scan) and number == scan.peaks.size + 1
     :end(step, count) =>
-      step == @ended.size + 1 and @open is some(scan) and count == scan.peaks.size
+      step == @current_step() and @open is some(scan) and count == scan.peaks.size
     :line(number, _) => number == @known_lines.size + 1
     :tolerance(from, tolerance) => not @tolerances.has(from)
       and (from > @ended.size or @ended[from - 1].sample.setup.tolerance == tolerance)
@@ -131,7 +142,7 @@ pub fn Run.is_new(self, change: Change) -> Bool fails Refusal {
         return false
       }
 
-      if step != @ended.size + 1 { fail :out_of_order }
+      if step != @current_step() { fail :out_of_order }
       true
     }
     :peak(step, number, angle) => {
@@ -141,16 +152,15 @@ pub fn Run.is_new(self, change: Change) -> Bool fails Refusal {
         return false
       }
 
-      if step <= @ended.size { fail :conflict }
+      if not @is_open(step) { fail :conflict }
       if number != scan.peaks.size + 1 { fail :out_of_order }
       true
     }
     :end(step, count) => {
       scan = @scan(step) else fail :out_of_order
-      is_open = step > @ended.size
-      if is_open and count > scan.peaks.size { fail :out_of_order }
+      if @is_open(step) and count > scan.peaks.size { fail :out_of_order }
       if count != scan.peaks.size { fail :conflict }
-      is_open
+      @is_open(step)
     }
     :line(number, line) => {
       if @known_lines.get(number - 1) is some(declared) {
@@ -193,19 +203,19 @@ pub fn Run.changed_tolerance(self, step: StepNumber) -> Tolerance? {
   if own == @declaration.setup.tolerance { none } else { own }
 }
 
-// What the step after those that have ended is judged by.
+// What the current step is judged by.
 fn Run.next_setup(self) -> Setup {
-  claim is_setup_of(@declaration, @tolerances, @ended.size + 1, result)
+  claim is_setup_of(@declaration, @tolerances, @current_step(), result)
 
   last = @ended.last()?.sample.setup else @declaration.setup
-  Setup { ..last, tolerance: @tolerances.get(@ended.size + 1) else last.tolerance }
+  Setup { ..last, tolerance: @tolerances.get(@current_step()) else last.tolerance }
 }
 
 // The cell that the open step has moved to, if it were to end now.
 pub fn Run.find_moved_cell(self) -> Edge? {
   // The search sees just the tolerance and the peaks that the step will be judged by.
   claim before search.find_moved_cell(searched, _, scan) {
-    is_setup_of(@declaration, @tolerances, @ended.size + 1, searched)
+    is_setup_of(@declaration, @tolerances, @current_step(), searched)
       and @open is some(sent)
       and scan == findings.sample_scan(@declaration.setup, @known_lines, sent)
   }

@@ -155,23 +155,23 @@ fn Session.answer(edit self, edit runs: Runs, request: Request) -> Text {
 
   // A scan that disagrees with the open step is refused, and that's remembered.
   claim if request is :add(:change(name, change)) and (old runs).find(name) is some(run) {
-    if disputes.disagrees(run, change) { fails and @disputes.has(name, run.ended.size + 1) }
+    if disputes.disagrees(run, change) { fails and @disputes.has(name, run.current_step()) }
   }
 
   // Its sender then can't add to that step or end it.
   claim if request is :add(:change(name, change)) and (old runs).find(name) is some(run) {
-    if (old @disputes).has(name, run.ended.size + 1) and disputes.is_of_open_step(run, change) {
+    if (old @disputes).has(name, run.current_step()) and disputes.is_of_open_step(run, change) {
       identical(runs, old runs) and (fails or run.holds(change))
     }
   }
 
   // While the step is open, that lasts until the sender repeats its beginning.
   claim every name: Text {
-    if (old runs).find(name) is some(run) and (old @disputes).has(name, run.ended.size + 1) {
-      @disputes.has(name, run.ended.size + 1)
+    if (old runs).find(name) is some(run) and (old @disputes).has(name, run.current_step()) {
+      @disputes.has(name, run.current_step())
         or (request is :add(:change(its_name, :begin(step, temperature)))
           and its_name == name
-          and step == run.ended.size + 1
+          and step == run.current_step()
           and run.open?.temperature == temperature)
     }
   }

@@ -22,7 +22,7 @@ pub fn confirmation(entry: Entry) -> Text {
 
 // Says what the run needs next, so that a client can resume there.
 pub fn status(name: Name, run: Run) -> Text {
-  step = run.ended.size + 1
+  step = run.current_step()
   scan = run.open else return "OK STATUS {name} next STEP {step}\n"
   "OK STATUS {name} next PEAK {step} {scan.peaks.size + 1}\n"
 }
