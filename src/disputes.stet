@@ -48,23 +48,34 @@ pub fn Disputes.check(edit self, name: Name, run: Run, change: Change) fails Ref
     other == name or @has(other, step) == (old self).has(other, step)
   }
 
-  saved = run.open else return
-  step = run.current_step()
-  is_disputed = @step_by_run.get(name) == step
-  agrees = match change {
-    :begin(its_step, temperature) if its_step == step => temperature == saved.temperature
-    :peak(its_step, number, angle) if its_step == step => match saved.peaks.get(number - 1) {
-      some(saved_angle) => angle == saved_angle
-      none => not is_disputed
+  step = match change {
+    :begin(its_step, _) | :peak(its_step, _, _) | :end(its_step, _) => its_step
+    :line(_, _) | :tolerance(_, _) => return
+  }
+
+  if not run.is_open(step) { return }
+  match standing(run, change) {
+    :disagreement => {
+      @step_by_run[name] = step
+      fail :conflict
     }
-    :end(its_step, _) if its_step == step => not is_disputed
-    else => return
+    :addition => if @step_by_run.get(name) == step { fail :conflict }
+    :repeat => if change is :begin(_, _) { _ = @step_by_run.swap_remove(name) }
+  }
+}
+
+// What a `STEP`, `PEAK` or `END` of the open step is to the scan that's saved.
+type Standing =
+  | repeat
+  | disagreement
+  | addition  // It would add to the step or end it, though the run may still refuse it.
+
+fn standing(run: Run, change: Change) -> Standing {
+  // An `END` with the wrong count isn't taken for a second scan.
+  if change is :end(_, _) { return :addition }
+  is_new = run.is_new(change) catch refusal {
+    return if refusal is :conflict { :disagreement } else { :addition }
   }
 
-  if not agrees {
-    @step_by_run[name] = step
-    fail :conflict
-  }
-
-  if change is :begin(_, _) { _ = @step_by_run.swap_remove(name) }
+  if is_new { :addition } else { :repeat }
 }
