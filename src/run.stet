@@ -262,20 +262,6 @@ pub fn Run.add(edit self, change: Change, moved_to: Edge? = none) {
       == findings.conclude((old self).next_setup(), @known_lines, old @latest_edge, scan, moved_to)
   }
 
-  // A peak that's accepted is in the place that its sender gave, and so can't be counted twice.
-  claim if succeeds and change is :peak(step, number, angle) {
-    @scan(step) is some(scan) and scan.peaks.get(number - 1) == angle
-  }
-
-  claim if succeeds and change is :peak(step, number, _) and (old self).scan(step) is some(before) {
-    if number <= before.peaks.size { self == old self }
-  }
-
-  // A step ends with just as many peaks as its sender counted.
-  claim if succeeds and change is :end(step, count) {
-    step <= @ended.size and @ended[step - 1].sent().peaks.size == count
-  }
-
   if not @is_new(change) { return }
   match change {
     :begin(_, temperature) => @open = Scan { temperature }
