@@ -3,53 +3,21 @@
 against the rules from outside, and then the largest steps, known lines, changes of tolerance, many
 watchers and a kill."""
 import math
-import os
 import random
-import socket
 import subprocess
-import threading
 import time
 
-PORT = int(os.environ["PORT"])
-COMMAND = [os.environ["PROGRAM"], "--listen", f"127.0.0.1:{PORT}", "--data", "journal"]
+from harness import PORT, TIMEOUT, command, connect, open_step, running_server, talk, whole_step
+
 COPPER = 1.540598
-servers = []
 
 
-def start():
-    with open("server.log", "a") as log:
-        servers.append(subprocess.Popen(COMMAND, stdout=subprocess.PIPE, stderr=log))
-    assert servers[-1].stdout.readline().startswith(b"listening on")
-
-
-def connect():
-    return socket.create_connection(("127.0.0.1", PORT), timeout=60)
-
-
-def talk(requests):
-    """Sends the requests while it reads, and returns the lines of all the replies."""
-    with connect() as client:
-        def write():
-            client.sendall(requests.encode())
-            client.shutdown(socket.SHUT_WR)
-
-        writer = threading.Thread(target=write)
-        writer.start()
-        lines = client.makefile().read().splitlines()
-        writer.join()
-    assert not [line for line in lines if line.startswith("ERR")]
-    return lines
-
-
-def step(name, number, temperature, angles):
-    peaks = "".join(f"PEAK {name} {number} {i} {angle}\n" for i, angle in enumerate(angles, 1))
-    return f"STEP {name} {number} {temperature}\n{peaks}END {name} {number} {len(angles)}\n"
-
-
-def reports(lines):
-    """Returns each report as a dictionary from a line's first word to those lines' other words."""
+def send(requests):
+    """Sends requests that must all be accepted, and returns the reports in their replies. Each is a
+    dictionary from a line's first word to those lines' other words."""
     found = []
-    for kind, *words in map(str.split, lines):
+    for kind, *words in map(str.split, talk(requests).splitlines()):
+        assert kind != "ERR", words
         if kind == "REPORT":
             found.append({})
         if kind != "OK":
@@ -89,9 +57,9 @@ def heating_run():
         c = a * 1.002 if temperature >= 800 else a
         lines = sorted({round(position(COPPER, a, c, *hkl), 6) for hkl in indices})
         angles = [26.64] + [angle + rng.gauss(0, 0.005) for angle in lines]
-        requests += step("oxide", number, temperature, angles)
+        requests += whole_step("oxide", number, temperature, angles)
 
-    found = reports(talk(requests))
+    found = send(requests)
     assert len(found) == len(temperatures)
     deviations = []
     for report, temperature, a in zip(found, temperatures, edges):
@@ -111,13 +79,12 @@ def heating_run():
 def largest_steps(count):
     """Full steps for the largest cell at the shortest wavelength, beside a client that never reads."""
     rng = random.Random(2)
-    talk("RUN large F 99.9 0.1 5\n")
-    with connect() as deaf:
-        deaf.sendall(b"WATCH large 1\n")
-        found = reports(talk("".join(
-            step("large", number, 25, [rng.uniform(0.01, 179.99) for _ in range(1000)])
+    send("RUN large F 99.9 0.1 5\n")
+    with connect("WATCH large 1\n"):
+        found = send("".join(
+            whole_step("large", number, 25, [rng.uniform(0.01, 179.99) for _ in range(1000)])
             for number in range(1, count + 1)
-        )))
+        ))
     assert len(found) == count
     for report in found:
         check_rules(report, 0.1, 5)
@@ -126,10 +93,9 @@ def largest_steps(count):
 
 def timed_step(name, angles):
     """Sends a run's first step, and checks how long its end takes."""
-    *peaks, end = step(name, 1, 25, angles).splitlines(keepends=True)
-    talk("".join(peaks))
+    send(open_step(name, 1, 25, angles))
     began = time.monotonic()
-    found = reports(talk(end))
+    found = send(f"END {name} 1 {len(angles)}\n")
     assert time.monotonic() - began < 1
     return found
 
@@ -149,7 +115,7 @@ def longest_searches():
         ("moved", "F", [angle(49, line) for line in lines[:1000]]),
         ("dense", "P", [angle(50, rng.uniform(1900, 2100)) for _ in range(1000)]),
     ]:
-        talk(f"RUN {name} {centering} 50 {COPPER} 0.001\n")
+        send(f"RUN {name} {centering} 50 {COPPER} 0.001\n")
         found += timed_step(name, angles)
     check_rules(found[0], COPPER, 0.001)
     assert found[0]["CELL"] == [["49.000000", "0.000000", "1000"]]
@@ -169,9 +135,9 @@ def rising_stage():
         spacings += [a / math.sqrt(line) for line in (3, 4, 8, 11, 19)]
         thetas = [math.asin(COPPER / (2 * d)) for d in spacings]
         angles = [2 * math.degrees(t) + i / 390 * math.cos(t) + rng.gauss(0, 0.0005) for t in thetas]
-        requests += step("ceria", i + 1, 25 + 25 * i, angles)
+        requests += whole_step("ceria", i + 1, 25 + 25 * i, angles)
 
-    found = reports(talk(requests))
+    found = send(requests)
     assert len(found) == len(edges)
     for i, (report, a) in enumerate(zip(found, edges)):
         assert "TRANSITION" not in report and len(report["KNOWN"]) == 4
@@ -184,7 +150,7 @@ def rising_stage():
 def most_known_lines():
     """Every peak of a full step is in the window of all 200 lines, and the rest are searched."""
     rng = random.Random(5)
-    talk(f"RUN crowded P 50 {COPPER} 0.001\n" + "".join(
+    send(f"RUN crowded P 50 {COPPER} 0.001\n" + "".join(
         f"LINE crowded {i} standard {rng.uniform(1.0031, 1.0098)} 9 1\n" for i in range(1, 201)
     ))
     found = timed_step("crowded", [units / 1e5 for units in rng.sample(range(9_945_000, 10_035_000), 1000)])
@@ -197,13 +163,13 @@ def planned_ramp():
     rng = random.Random(6)
     plan = {number: rng.randint(1, 500_000) / 1e5 for number in range(1, 100_001)}
     plan.update({1: 0.00001, 2: 5})
-    talk(f"RUN ramp F 20 {COPPER} 0.05\n" + "".join(
+    send(f"RUN ramp F 20 {COPPER} 0.05\n" + "".join(
         f"TOLERANCE ramp {number} {plan[number]}\n" for number in rng.sample(list(plan), len(plan))
     ))
-    found = reports(talk("".join(
-        step("ramp", number, 25, [rng.uniform(0.01, 179.99) for _ in range(1000)])
+    found = send("".join(
+        whole_step("ramp", number, 25, [rng.uniform(0.01, 179.99) for _ in range(1000)])
         for number in range(1, 21)
-    )))
+    ))
     assert len(found) == 20
     for number, report in enumerate(found, 1):
         assert report["TOLERANCE"] == [[f"{plan[number]:.5f}"]]
@@ -213,10 +179,10 @@ def planned_ramp():
 
 def many_watchers():
     watchers = [connect() for _ in range(500)]
-    talk("RUN busy F 4.2 1.54 0.1\n")
+    send("RUN busy F 4.2 1.54 0.1\n")
     for watcher in watchers:
         watcher.sendall(b"WATCH busy 1\n")
-    talk(step("busy", 1, 25, []))
+    send(whole_step("busy", 1, 25, []))
     expected = b"OK WATCH busy 1\nREPORT busy 1 25.00 4.200000\nNOCELL 0\nDONE busy 1\n"
     for watcher in watchers:
         with watcher:
@@ -230,8 +196,7 @@ def timed(what, work):
     return result
 
 
-try:
-    start()
+with running_server(log="server.log"):
     oxide = timed("a heating run", heating_run)
     large = timed("the largest steps", lambda: largest_steps(100))
     searched = timed("the longest searches", longest_searches)
@@ -241,20 +206,17 @@ try:
     timed("many watchers", many_watchers)
 
     # A second server can't use the same journal.
-    second = COMMAND[:2] + [f"127.0.0.1:{PORT + 1}"] + COMMAND[3:]
-    assert subprocess.run(second, capture_output=True, timeout=60).returncode == 3
+    second = subprocess.run(command(port=PORT + 1), capture_output=True, timeout=TIMEOUT)
+    assert second.returncode == 3
 
-    servers[-1].kill()
-    servers[-1].wait()
-    timed("a restart", start)
-    assert reports(talk("WATCH oxide 1\n")) == oxide
-    assert reports(talk("WATCH large 1\n")) == large
-    assert reports(talk("WATCH moved 1\nWATCH dense 1\n")) == searched
-    assert reports(talk("WATCH ceria 1\nWATCH crowded 1\n")) == ceria + crowded
-    assert reports(talk("WATCH ramp 1\n")) == ramp
+killed_at = time.monotonic()
+with running_server(log="server.log") as server:
+    print(f"a restart: {time.monotonic() - killed_at:.2f} s")
+    assert send("WATCH oxide 1\n") == oxide
+    assert send("WATCH large 1\n") == large
+    assert send("WATCH moved 1\nWATCH dense 1\n") == searched
+    assert send("WATCH ceria 1\nWATCH crowded 1\n") == ceria + crowded
+    assert send("WATCH ramp 1\n") == ramp
 
-    servers[-1].terminate()
-    assert servers[-1].wait(timeout=30) == 0
-finally:
-    for server in servers:
-        server.kill()
+    server.terminate()
+    assert server.wait(timeout=30) == 0

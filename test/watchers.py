@@ -3,14 +3,11 @@
 that the acquisition is neither kept waiting nor refused for lack of memory, even when it
 connects behind 1,000 more."""
 import math
-import os
-import resource
 import socket
-import subprocess
 import time
 
-PORT = int(os.environ["PORT"])
-COMMAND = [os.environ["PROGRAM"], "--listen", f"127.0.0.1:{PORT}", "--data", "journal"]
+from harness import connect, open_step, running_server
+
 STEPS = 20
 
 # Every one of 500 lines is split, which makes a report as long and as slow to word as any.
@@ -22,17 +19,6 @@ ANGLES = [
 ]
 
 
-def connect():
-    client = socket.socket()
-    client.settimeout(60)
-
-    # The system would otherwise hold megabytes for a watcher, before the server had to hold any.
-    client.setsockopt(socket.SOL_SOCKET, socket.SO_RCVBUF, 4096)
-    client.setsockopt(socket.IPPROTO_TCP, socket.TCP_MAXSEG, 1000)
-    client.connect(("127.0.0.1", PORT))
-    return client
-
-
 def ask(requests, count=1):
     acquisition.sendall(requests.encode())
     return [replies.readline() for _ in range(count)]
@@ -40,8 +26,8 @@ def ask(requests, count=1):
 
 def measure(step):
     """Sends a step, and returns its report."""
-    assert ask(f"STEP big {step} 25\n") == [f"OK STEP big {step}\n"]
-    ask("".join(f"PEAK big {step} {i} {angle}\n" for i, angle in enumerate(ANGLES, 1)), len(ANGLES))
+    confirmations = ask(open_step("big", step, 25, ANGLES), 1 + len(ANGLES))
+    assert confirmations[0] == f"OK STEP big {step}\n"
     assert ask(f"END big {step} {len(ANGLES)}\n") == [f"OK END big {step}\n"]
     report = ask("", len(ANGLES) + len(LINES) + 4)
     assert report[-1] == f"DONE big {step}\n"
@@ -58,31 +44,24 @@ def longest_wait(seconds):
     return max(waits)
 
 
-_, most_files = resource.getrlimit(resource.RLIMIT_NOFILE)
-resource.setrlimit(resource.RLIMIT_NOFILE, (min(most_files, 4096), most_files))
-server = subprocess.Popen(
-    COMMAND, stdout=subprocess.PIPE, stderr=subprocess.DEVNULL,
-    env={**os.environ, "STET_MEMORY": "16M"},
-)
-try:
-    assert server.stdout.readline().startswith(b"listening on")
-    acquisition = connect()
+with running_server(memory="16M"):
+    acquisition = connect(small_buffers=True)
     replies = acquisition.makefile()
     assert ask("RUN big P 30 1.54 0.02\n") == ["OK RUN big\n"]
     reports = [measure(step) for step in range(1, STEPS + 1)]
 
-    watchers = [connect() for _ in range(500)]
+    watchers = [connect(small_buffers=True) for _ in range(500)]
     for watcher in watchers:
         watcher.sendall(b"WATCH big 1\n")
     for watcher in watchers:
         assert watcher.recv(2, socket.MSG_PEEK) == b"OK"
 
     # These come while the server is at its busiest, and have to be cleared many to a round.
-    surplus = [connect() for _ in range(1000)]
+    surplus = [connect(small_buffers=True) for _ in range(1000)]
     for watcher in surplus:
         watcher.sendall(b"WATCH big 1\n")
     began = time.monotonic()
-    acquisition = connect()
+    acquisition = connect(small_buffers=True)
     replies = acquisition.makefile()
     assert ask("RUN big P 30 1.54 0.02\n") == ["OK RUN big\n"]
     wait = time.monotonic() - began
@@ -97,5 +76,3 @@ try:
     # The others don't hold up a watcher that starts to read.
     expected = "OK WATCH big 1\n" + "".join(reports)
     assert watchers[-1].makefile().read(len(expected)) == expected
-finally:
-    server.kill()
