@@ -159,25 +159,18 @@ fn long_run(last_step_peaks: Int) -> Text {
   text
 }
 
-// The acquisition sends a run before the watchers come, and reconnects once they all have.
-fn check_acquisition_is_let_in(take watchers: List<test_peers.Client>, last_step_peaks: Int) {
-  var clients = watchers
-  clients.push(test_peers.Client {
-    name: "acquisition",
-    steps: [
-      dial,
-      test_peers.send(0, long_run(last_step_peaks)),
-      Step { after_ms: 500, action: :close },
-      Step { after_ms: 5000, action: :dial(7000) },
-      test_peers.send(0, "STEP bto 4 25\n"),
-    ],
-  })
-
+// Plays the acquisition beside the watchers for that long, and returns the last line that it's
+// sent.
+fn last_reply_beside(
+  watchers: [test_peers.Client],
+  acquisition: [Step],
+  duration: Duration,
+) -> Text {
   var last_reply = ""
   _ = with_peers(
-    6s,
+    duration,
     [],
-    clients,
+    watchers + [test_peers.Client { name: "acquisition", steps: copy acquisition }],
     (event, received) => {
       if event.peer != "acquisition" { received.clear() }
       while test_peers.read_line(edit received) is some(line) { last_reply = line.utf8_lossy() }
@@ -185,7 +178,19 @@ fn check_acquisition_is_let_in(take watchers: List<test_peers.Client>, last_step
     },
     () => run_server() catch e { panic("the server didn't start: {e}") },
   )
-  expect last_reply == "OK STEP bto 4"
+  last_reply
+}
+
+// The acquisition sends a run before the watchers come, and reconnects once they all have.
+fn check_acquisition_is_let_in(watchers: [test_peers.Client], last_step_peaks: Int) {
+  acquisition = [
+    dial,
+    test_peers.send(0, long_run(last_step_peaks)),
+    Step { after_ms: 500, action: :close },
+    Step { after_ms: 5000, action: :dial(7000) },
+    test_peers.send(0, "STEP bto 4 25\n"),
+  ]
+  expect last_reply_beside(watchers, acquisition, 6s) == "OK STEP bto 4"
 }
 
 test "however many watchers come, and whatever they do, the acquisition is let in" {
@@ -211,35 +216,22 @@ test "behind up to 1,500 watchers, the acquisition is answered within 2 s" {
   count = each(600, 1000, 1500)
   spread_ms = each(0, 3000)
   var rng = random.new(1)
-  var clients = List.filled_by(count, number => {
+  watchers = List.filled_by(count, number => {
     watcher(number, Habit.all[rng.below(Habit.all.size)], 1000 + rng.below(spread_ms + 1))
   })
 
   connects_at_ms = 1001 + spread_ms
-  clients.push(test_peers.Client {
-    name: "acquisition",
-    steps: [
-      dial,
-      test_peers.send(0, requests[..6].join("")),
-      Step { after_ms: connects_at_ms - dial.after_ms, action: :dial(7000) },
-      test_peers.send(0, requests[6]),
-    ],
-  })
-
-  var last_reply = ""
-  _ = with_peers(
-    Duration.from_ms(connects_at_ms + 1900),
-    [],
-    clients,
-    (event, received) => {
-      if event.peer != "acquisition" { received.clear() }
-      while test_peers.read_line(edit received) is some(line) { last_reply = line.utf8_lossy() }
-      []
-    },
-    () => run_server() catch e { panic("the server didn't start: {e}") },
-  )
-  expect last_reply == "OK STEP bto 2"
+  acquisition = [
+    dial,
+    test_peers.send(0, requests[..6].join("")),
+    Step { after_ms: connects_at_ms - dial.after_ms, action: :dial(7000) },
+    test_peers.send(0, requests[6]),
+  ]
+  expect last_reply_beside(watchers, acquisition, Duration.from_ms(connects_at_ms + 1900))
+    == "OK STEP bto 2"
 }
+
+// ## What watchers are owed
 
 type Crowd = Int where 1 <= it <= max_watchers
 type LineCount = Int where 1 <= it <= 1000
