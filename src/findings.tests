@@ -2,12 +2,10 @@
 // here, and sent to a run that has no known lines, which has to say the same of them.
 import random
 import ./lattice { Centering }
-import ./patterns
+import ./patterns { copper }
 import ./run { Declaration, Run }
 import ./units { Angle, Angstroms, Temperature, Tolerance }
 import ./wording
-
-const copper: units.Wavelength = 1.540598
 
 // The words of each line of a run's first report, with the search that the server makes.
 fn report_words(declaration: Declaration, lines: [KnownLine], scan: Scan) -> List<List<Text>> {

@@ -1,12 +1,13 @@
 import error
 import system { FakeDisk }
 import ./matching { Setup }
+import ./patterns { copper }
 import ./run { Declaration }
 
 with Fs, Disk, FileInfo, FileControl = FakeDisk.new()
 
 const silicon = Declaration {
-  setup: Setup { centering: :face, wavelength: 1.540598, tolerance: 0.1 },
+  setup: Setup { centering: :face, wavelength: copper, tolerance: 0.1 },
   cell: 5.431,
 }
 

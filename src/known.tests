@@ -1,13 +1,13 @@
-import ./patterns
+import ./patterns { copper }
 
-const copper: Wavelength = 1.540598
 const corundum = KnownLine { kind: :holder, spacing: 1.2392, expansion: 8, window: 0.05 }
 
 expect corundum.position(copper, 25) == 76.86759
 expect corundum.position(copper, 1025) == 76.14768
 expect KnownLine { ..corundum, spacing: 0.770299 }.position(copper, 25) is none
 
-// The ticket's formula for the spacing, which is the edge of a cell whose first line is this one.
+// The spacing grows from its value at 25 °C as README.md says under "Known lines". It's the edge of
+// a cell whose first line is this one.
 fn plain_position(line: KnownLine, wavelength: Wavelength, temperature: Temperature) -> Angle? {
   growth = F64(line.expansion) * F64(temperature - 25) / 1_000_000.0
   patterns.position(wavelength, F64(line.spacing) + F64(line.spacing) * growth, 1)

@@ -1,7 +1,7 @@
-import ./patterns
+import ./patterns { copper }
 import ./units { Angle }
 
-const face = Setup { centering: :face, wavelength: 1.540598, tolerance: 0.1 }
+const face = Setup { centering: :face, wavelength: copper, tolerance: 0.1 }
 
 fn scan_of(peaks: [Angle]) -> Scan { Scan { temperature: 25, peaks: copy peaks } }
 

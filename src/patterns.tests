@@ -7,6 +7,8 @@ import ./refine { Observation }
 import ./report { Report }
 import ./units { Angle, Angstroms, Degrees, Edge, Wavelength }
 
+pub const copper: Wavelength = 1.540598
+
 // These keep clear of the very ends of the ranges, which rounding can take a fit across.
 pub type TrueEdge = Angstroms where 1.03 <= it <= 98
 pub type Strain = Int where -1990 <= it <= 1990  // In parts per 100,000.
@@ -24,12 +26,18 @@ pub fn is_line(centering: Centering, line: Int) -> Bool {
   }
 }
 
-// Returns none for a line that the wavelength can't reach.
-pub fn position(wavelength: Wavelength, edge: F64, line: Int) -> Angle? {
+// Bragg's law, as 2θ in degrees. It isn't a number if the wavelength can't reach the line.
+pub fn two_theta(wavelength: Wavelength, edge: F64, line: Int) -> F64 {
   spacing = edge / F64(line).sqrt()
-  if F64(wavelength) >= 2.0 * spacing { return none }
-  degrees = (F64(wavelength) / (2.0 * spacing)).asin().to_degrees() * 2.0
-  Angle.of(try Degrees.from_float(degrees, :half_even))
+  (F64(wavelength) / (2.0 * spacing)).asin().to_degrees() * 2.0
+}
+
+// Rounds to five places, and returns none if that isn't an angle in the pattern.
+pub fn as_angle(degrees: F64) -> Angle? { Angle.of(try Degrees.from_float(degrees, :half_even)) }
+
+// Where a line's peak is, or none if the wavelength can't reach it.
+pub fn position(wavelength: Wavelength, edge: F64, line: Int) -> Angle? {
+  as_angle(two_theta(wavelength, edge, line))
 }
 
 // There are fewer than `count` if the wavelength doesn't reach so many lines.

@@ -1,7 +1,8 @@
 import ./lattice { Centering }
+import ./patterns { copper }
 import ./units { Angstroms, Tolerance }
 
-const face = Setup { centering: :face, wavelength: 1.540598, tolerance: 0.1 }
+const face = Setup { centering: :face, wavelength: copper, tolerance: 0.1 }
 
 fn analyze_silicon(peaks: [Angle]) -> Report {
   analyze(face, 5.431, Scan { temperature: 25, peaks: copy peaks })
@@ -26,7 +27,7 @@ test "a peak that's found twice doesn't make up the three" {
 
 // Barium titanate, whose cubic cell distorts as it's cooled through 130 °C and again through 5 °C.
 fn analyze_titanate(peaks: [Angle]) -> Report {
-  setup = Setup { centering: :primitive, wavelength: 1.540598, tolerance: 0.4 }
+  setup = Setup { centering: :primitive, wavelength: copper, tolerance: 0.4 }
   analyze(setup, 4.009, Scan { temperature: 25, peaks: copy peaks })
 }
 
@@ -68,8 +69,8 @@ test "a whole pattern is followed if the cell moves by under 1 part in 5 times i
   expected: LabCell,
   strain: Strain,
 ) {
-  setup = Setup { centering, wavelength: 1.540598, tolerance }
-  highest = (2.0 * F64(expected) * 70.0.to_radians().sin() / 1.540598).powi(2).floor()
+  setup = Setup { centering, wavelength: copper, tolerance }
+  highest = (2.0 * F64(expected) * 70.0.to_radians().sin() / F64(copper)).powi(2).floor()
   moved = F64(expected) * (1.0 + F64(strain) / 100.0 / (5.0 * highest))
   edge = Edge.of(Angstroms.from_float(moved, :half_even) else panic("it's finite"))
     else panic("it's in range")
@@ -77,9 +78,9 @@ test "a whole pattern is followed if the cell moves by under 1 part in 5 times i
   lines = List
     .filled_by(highest.to_int() else panic("it's finite"), i => i + 1)
     .filter(line => centering.reflection_on(line) is not none)
-  peaks = lines.map(line => position(edge, line))
+  peaks = lines.map(line => predicted(edge, line))
   lowest = lines.first_items(3)
-  if lowest.all(line => (position(edge, line) - position(expected, line)).abs() <= tolerance) {
+  if lowest.all(line => (predicted(edge, line) - predicted(expected, line)).abs() <= tolerance) {
     report = analyze(setup, expected, Scan { temperature: 25, peaks })
     expect report.assignments.map(each => line_of(each) else 0) == lines
     expect report.cell is some(cell) and (cell.edge - edge).abs() <= 0.000001
@@ -87,6 +88,6 @@ test "a whole pattern is followed if the cell moves by under 1 part in 5 times i
   }
 }
 
-fn position(edge: Edge, line: Int) -> Angle {
-  matching.predicted_angle(1.540598, edge, line) else panic("the pattern ends near 140°")
+fn predicted(edge: Edge, line: Int) -> Angle {
+  matching.predicted_angle(copper, edge, line) else panic("the pattern ends near 140°")
 }

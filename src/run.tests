@@ -1,5 +1,7 @@
+import ./patterns { copper }
+
 fn new_run() -> Run {
-  setup = Setup { centering: :face, wavelength: 1.540598, tolerance: 0.1 }
+  setup = Setup { centering: :face, wavelength: copper, tolerance: 0.1 }
   Run.new(Declaration { setup, cell: 5.431 })
 }
 

@@ -1,6 +1,6 @@
 import random
 import ./lattice { Centering }
-import ./patterns
+import ./patterns { copper }
 import ./units { Angle, Angstroms, Degrees, Tolerance, Wavelength }
 
 fn conclude(setup: Setup, last: Edge, peaks: [Angle]) -> Report {
@@ -157,8 +157,8 @@ test "the lowest lines give their cell right up to 165°" (
 
 test "the lowest 1,000 lines are all swept" {
   centering = each(Centering.all)
-  setup = Setup { centering, wavelength: 1.540598, tolerance: 0.01 }
-  peaks = patterns.lowest_peaks(centering, 1.540598, 49.0, 1000)
+  setup = Setup { centering, wavelength: copper, tolerance: 0.01 }
+  peaks = patterns.lowest_peaks(centering, copper, 49.0, 1000)
   expect peaks_to_sweep(setup, 50, peaks).size == 1000
     and conclude(setup, 50, peaks).reference == 49
 }
@@ -171,7 +171,7 @@ test "strays and missing lines don't stop a noisy pattern being found" (
   seed: u64,
 ) {
   var rng = random.new(seed)
-  setup = Setup { centering, wavelength: each(1.540598, 0.1), tolerance: 0.02 }
+  setup = Setup { centering, wavelength: each(copper, 0.1), tolerance: 0.02 }
   edge = 12.0 * (1.0 + F64(strain) * 0.9 / 100_000.0)
   var lines = patterns.lowest_peaks(centering, setup.wavelength, edge, 48)
   rng.shuffle(edit lines)

@@ -1,4 +1,5 @@
 import ./matching { Setup }
+import ./patterns { as_angle, two_theta }
 import ./run { Declaration }
 import ./units { Angle, Angstroms, Celsius, Degrees, Edge, Temperature, Tolerance, Wavelength }
 
@@ -90,12 +91,6 @@ fn exact<D: Decimal>(word: Str) -> D { D.read(word) else panic("{word} isn't a d
 
 fn sum_of_squares(hkl: Reflection) -> Int { hkl.h.pow(2) + hkl.k.pow(2) + hkl.l.pow(2) }
 
-// Bragg's law, as 2θ in degrees.
-fn position(wavelength: Wavelength, edge: F64, line: Int) -> F64 {
-  spacing = edge / F64(line).sqrt()
-  (F64(wavelength) / (2.0 * spacing)).asin().to_degrees() * 2.0
-}
-
 // Checks rules 1 to 4 of NOTES.md, from nothing but what was declared and what was printed.
 fn check_rules(setup: Setup, printed: PrintedReport) {
   var numbers_by_line = Map<Int, List<Int>>()
@@ -108,7 +103,8 @@ fn check_rules(setup: Setup, printed: PrintedReport) {
     }
 
     line = sum_of_squares(hkl)
-    expect (position(setup.wavelength, F64(printed.reference), line) - F64(predicted)).abs() <= 1e-5
+    by_bragg = two_theta(setup.wavelength, F64(printed.reference), line)
+    expect (by_bragg - F64(predicted)).abs() <= 1e-5
     expect (peak.angle - predicted).abs() <= setup.tolerance
     numbers_by_line.get_or_insert(line, []).push(i + 1)
   }
@@ -168,11 +164,9 @@ type DrawnPeak = near(FewLines, Miss) | stray(Angle)
 
 fn place(peak: DrawnPeak, setup: Setup, cell: Edge) -> Angle? {
   match peak {
-    :near(line, miss) => {
-      degrees =
-        position(setup.wavelength, F64(cell), line) + F64(miss) * F64(setup.tolerance) / 10.0
-      Angle.of(try Degrees.from_float(degrees, :half_even))
-    }
+    :near(line, miss) => as_angle(
+      two_theta(setup.wavelength, F64(cell), line) + F64(miss) * F64(setup.tolerance) / 10.0
+    )
     :stray(angle) => angle
   }
 }

@@ -16,7 +16,9 @@ const garnet = "I 12.01 1.540598"
 
 // Every body-centered line below 120°.
 fn garnet_peaks(edge: F64) -> List<Text> {
-  patterns.lowest_peaks(:body, 1.540598, edge, 1000).filter(angle => angle < 120).map(a => "{a}")
+  patterns.lowest_peaks(:body, patterns.copper, edge, 1000)
+    .filter(angle => angle < 120)
+    .map(a => "{a}")
 }
 
 test "a garnet is found half a percent from its declared cell, and the next step carries on" {
