@@ -3,23 +3,20 @@
 import random
 import ./lattice { Centering }
 import ./patterns { copper }
+import ./reading { PrintedPeak, PrintedReport, PrintedShift, read_report }
 import ./run { Declaration, Run }
 import ./units { Angle, Angstroms, Temperature, Tolerance }
 import ./wording
 
-// The words of each line of a run's first report, with the search that the server makes.
-fn report_words(declaration: Declaration, lines: [KnownLine], scan: Scan) -> List<List<Text>> {
+// A run's first report, with the search that the server makes.
+fn first_report(declaration: Declaration, lines: [KnownLine], scan: Scan) -> PrintedReport {
   var only = Run.new(declaration)
   only.add(:begin(1, scan.temperature))
   for i, angle in scan.peaks { only.add(:peak(1, i + 1, angle)) }
   for i, line in lines { only.add(:line(i + 1, line)) }
   only.add(:end(1, scan.peaks.size), only.find_moved_cell())
-  wording.report_lines("r", only, 1).lines().map(line => line.words().map(w => Text(w)))
+  read_report(wording.report_lines("r", only, 1), "r", 1)
 }
-
-fn degrees(word: Str) -> Degrees { Degrees.read(word) else panic("{word} isn't an angle") }
-
-fn integer(word: Str) -> Int { word.to_int() else panic("{word} isn't an integer") }
 
 fn rounded(value: F64) -> Degrees {
   Degrees.from_float(value, :half_even) else panic("it's finite")
@@ -28,19 +25,12 @@ fn rounded(value: F64) -> Degrees {
 fn cos_theta(angle: Degrees) -> F64 { (F64(angle) / 2.0).to_radians().cos() }
 
 // Checks each KNOWN line, and returns the angle and the position of those that are a standard's.
-fn check_taken(
-  lines: [KnownLine],
-  scan: Scan,
-  peak_lines: [List<Text>],
-) -> List<(Degrees, Degrees)> {
+fn check_taken(lines: [KnownLine], scan: Scan, peaks: [PrintedPeak]) -> List<(Degrees, Degrees)> {
   var used = Set<Int>(), standards = List<(Degrees, Degrees)>()
-  for i, words in peak_lines {
-    angle = scan.peaks[i]
-    expect words[1] == "{i + 1}" and degrees(words[2]) == angle
-    if words[0] != "KNOWN" { continue }
-    line = lines[integer(words[3]) - 1]
-    position = degrees(words[4])
-    expect used.add(integer(words[3])) and scan.peaks.find(angle) == i
+  for i, angle in scan.peaks {
+    :known(number, position) = peaks[i].verdict else continue
+    line = lines[number - 1]
+    expect used.add(number) and scan.peaks.find(angle) == i
     expect line.position(copper, scan.temperature) is some(own) and own == position
     expect (angle - position).abs() <= line.window
     if line.kind is :standard { standards.push((angle, position)) }
@@ -62,46 +52,45 @@ fn plain_shift(standards: [(Degrees, Degrees)]) -> Degrees? {
 }
 
 fn check_step(declaration: Declaration, lines: [KnownLine], scan: Scan) {
-  var given = report_words(declaration, lines, scan)
-  standards = check_taken(lines, scan, given[1..scan.peaks.size + 1])
+  given = first_report(declaration, lines, scan)
+  expect given.peaks.map(peak => peak.angle) == scan.peaks.map(angle => Degrees(angle))
+  standards = check_taken(lines, scan, given.peaks)
   s = plain_shift(standards)
   if lines.any(line => line.kind is :standard) {
-    said = if s is some(value) { "SHIFT {value}" } else { "NOSHIFT" }
-    expect given.remove(scan.peaks.size + 1).join(" ") == "{said} {standards.size}"
+    expect given.shift == PrintedShift { degrees: s, peak_count: standards.size }
+  } else {
+    expect given.shift is none
   }
 
+  // These are the sample's peaks, and the numbers that they were sent with.
   var rest = Scan { temperature: scan.temperature }, numbers = List<Int>()
   for i, angle in scan.peaks {
-    if given[i + 1][0] == "KNOWN" { continue }
+    if given.peaks[i].verdict is :known(_, _) { continue }
     corrected = Angle.of(rounded(F64(angle) - F64(s else 0) * cos_theta(angle)))
     if scan.peaks.find(angle) == i and corrected is some(kept) {
       rest.peaks.push(kept)
       numbers.push(i + 1)
     } else {
-      expect given[i + 1][0] == "UNASSIGNED"
+      expect given.peaks[i].verdict is :unassigned
     }
   }
 
-  var alone = report_words(declaration, [], rest)
+  alone = first_report(declaration, [], rest)
+  expect alone.peaks.size == numbers.size and alone.shift is none
   for i, number in numbers {
-    edit words = alone[i + 1]
-    angle = scan.peaks[number - 1]
-    words[1] = "{number}"
-    words[2] = "{angle}"
-    if words[0] == "ASSIGNED" {
-      words[6] = "{degrees(words[6]) + (angle - rest.peaks[i])}"
-      expect (degrees(words[6]) - angle).abs() <= declaration.setup.tolerance
+    PrintedPeak { angle, verdict } = given.peaks[number - 1]
+    if alone.peaks[i].verdict is :assigned(hkl, predicted) {
+      uncorrected = predicted + (angle - rest.peaks[i])
+      expect verdict == :assigned(hkl, uncorrected)
+      expect (uncorrected - angle).abs() <= declaration.setup.tolerance
+    } else {
+      expect verdict == alone.peaks[i].verdict
     }
-
-    expect given[number] == words
   }
 
-  for edit words in alone {
-    if words[0] != "SPLIT" { continue }
-    for at in 4..words.size { words[at] = "{numbers[integer(words[at]) - 1]}" }
-  }
-
-  expect given[0] == alone[0] and given[scan.peaks.size + 1..] == alone[numbers.size + 1..]
+  // The peaks and the shift have been checked, and all the rest has to be the same.
+  splits = alone.splits.map(((hkl, own)) => (hkl, own.map(number => numbers[number - 1])))
+  expect given == PrintedReport { ..alone, peaks: given.peaks, shift: given.shift, splits }
 }
 
 type Height = Int where -120 <= it <= 120  // The true shift, in hundredths of a degree.

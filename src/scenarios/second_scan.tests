@@ -1,6 +1,7 @@
 // A step that's measured again while it's still open.
 import random
 import server/scenarios
+import ../reading { read_report }
 import ./helpers {
   declare, measure, open_step, peak_requests, reports_in, restart, send, set_tolerance, whole_step,
   with_server,
@@ -100,9 +101,9 @@ test "whatever scans are sent for a step, the one that ends it is the one that's
 
       replies = send("{attempt.client}", requests)
       if replies.cut_text("OK END si 1\n").1 is some(report) {
-        lines = report.lines().map(line => line.words().list())
-        expect lines[0][3] == "{attempt.temperature}.00"
-        expect lines[1..lines.size - 2].map(words => Text(words[2])) == angles
+        printed = read_report(report, "si", 1)
+        expect "{printed.temperature}" == "{attempt.temperature}.00"
+        expect printed.peaks.map(peak => "{peak.angle}") == angles
         return
       }
     }
