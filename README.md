@@ -144,7 +144,7 @@ If you no longer know the saved temperature, send that `END` on a new connection
 **A scan that agrees with all that's saved can't be told from a resend,** so its further peaks are added to the step. So are those of a second scan that's resumed on a new connection from where `STATUS` says.
 
 ## How the cell is found
-**The cell may move by up to 2% in a step,** or be that far from the declared one, if you send at least five of its lines. The run's *last cell* is that of the latest step that had one, or else the declared one. A step first *follows* it: it matches the peaks from that cell, refines it, and matches again until it settles. It then searches for a better one. A cell *hits* a line when one of the peaks that it assigns to that line is within half the tolerance. Another refined cell within 2% of the last is taken if it hits:
+**The cell may move by up to 2% in a step,** or be that far from the declared one, if you send at least five of its lines. The run's *last cell* is that of the latest step that had one, or else the declared one. A step first *follows* that cell, by matching the peaks from it, refining it, and matching again until it settles. The step then searches for a better one. A cell *hits* a line when one of the peaks that it assigns to that line is within half the tolerance. Another refined cell within 2% of the last is taken if it hits:
 - at least five lines,
 - at least three lines for every four peaks, not counting repeated positions, and
 - more lines than the followed cell does.
